@@ -1,0 +1,13 @@
+# Notes
+
+## Open questions
+- **Is 64 kilobytes 65,536 bytes, and does "bookkeeping included" go beyond the tags?** Taken as yes to both: a heap is one array of 65,536 bytes and nothing else. The editor's own list of offsets is outside it.
+- **In what order does a search visit the free blocks?** The spec only says that it resumes where the last one stopped. Free blocks wait in a queue, and not in address order, so that a search never steps over lines.
+
+## Rules that must always hold
+1. A line reads back as I wrote it, however often it or any other line has grown, shrunk or moved.
+2. The blocks cover the array, with no gap and no overlap, and each has its size and state at both ends.
+3. Two free blocks never sit side by side.
+4. If my request is refused, nothing has changed. It's refused only if no run of free space could hold it.
+5. A line that I lengthen stays where it is whenever the free space just after it is enough.
+6. A search starts where the last one stopped.
