@@ -1,0 +1,51 @@
+// The shape of a block, and the two-byte tag that it has at each end.
+//
+//     a line:        | tag | text ...        | padding | tag |
+//     a free block:  | tag | next | previous | ...     | tag |
+//
+// Sizes are multiples of four, which leaves a tag's two low bits for the block's state.
+
+pub const tag_size = 2
+pub const alignment = 4
+
+// A free block needs room for its tags and its two links, so nothing smaller is split off.
+pub const min_block_size = 8
+
+const used_bit: u16 = 1
+const padded_bit: u16 = 2
+
+pub type BlockSize = Int where min_block_size <= it < 1 << 16 and it % alignment == 0
+
+pub type Tag { pub readonly bits: u16 }
+
+pub Tag is Equal
+
+pub fn Tag.from_bits(bits: u16) -> Tag { Tag { bits } }
+
+pub fn Tag.free(size: BlockSize) -> Tag {
+  claim result.size() == size and result.is_free()
+
+  Tag { bits: u16(size) }
+}
+
+// A padded block's text doesn't fill it, and the last byte of its padding says how many are spare.
+pub fn Tag.used(size: BlockSize, is_padded: Bool) -> Tag {
+  claim result.size() == size and not result.is_free() and result.is_padded() == is_padded
+
+  Tag { bits: u16(size) | used_bit | (if is_padded { padded_bit } else { 0 }) }
+}
+
+// The size of the whole block, including both tags.
+pub fn Tag.size(self) -> Int { Int(@bits & ~(used_bit | padded_bit)) }
+
+pub fn Tag.is_free(self) -> Bool { (@bits & used_bit) == 0 }
+
+pub fn Tag.is_padded(self) -> Bool { (@bits & padded_bit) != 0 }
+
+// The size of the smallest block that holds a line of this many bytes.
+pub fn block_size_for(text_size: Size) -> Int {
+  claim result >= text_size + 4 and result >= 8 and result % 4 == 0
+  claim result <= max(text_size + 7, 8)
+
+  max((text_size + 2 * tag_size).round_up(alignment), min_block_size)
+}
