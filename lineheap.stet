@@ -64,6 +64,14 @@ pub fn LineHeap.text(self, line: Offset) -> edit [u8] {
   @bytes[start..start + @text_size(Int(line))]
 }
 
+// Frees a line, and merges its block with any free neighbor.
+pub fn LineHeap.free(edit self, line: Offset) {
+  start = @free_from(Int(line))
+  end = @free_until(Int(line))
+  had_rover = @dequeue_neighbors(Int(line), start, end)
+  @make_free(start, end, had_rover)
+}
+
 // Lists every block, in order of offset.
 pub fn LineHeap.blocks(self) -> List<Block> {
   var blocks = List<Block>(), at = 0
@@ -104,6 +112,28 @@ fn LineHeap.make_line(edit self, start: Int, end: Int, text_size: Size, has_rove
 fn LineHeap.make_free(edit self, start: Int, end: Int, has_rover: Bool) {
   @set_tags(start, Tag.free(end - start))
   @enqueue(start, has_rover)
+}
+
+// Where the free space just before a line starts, or the line's own start if there's none. Every
+// line has some block before it, since the heap's own comes first.
+fn LineHeap.free_from(self, block: Int) -> Int {
+  before = @tag(block - tag_size)
+  if before.is_free() { block - before.size() } else { block }
+}
+
+// Where the free space just after a line ends, or the line's own end if there's none.
+fn LineHeap.free_until(self, block: Int) -> Int {
+  end = block + @tag(block).size()
+  if end < capacity and @tag(end).is_free() { end + @tag(end).size() } else { end }
+}
+
+// Takes those of a line's neighbors that lie within start..end out of the queue, and returns
+// whether the rover was on one.
+fn LineHeap.dequeue_neighbors(edit self, block: Int, start: Int, end: Int) -> Bool {
+  after = block + @tag(block).size()
+  was_before = start < block and @dequeue(start)
+  was_after = after < end and @dequeue(after)
+  was_before or was_after
 }
 
 fn LineHeap.text_size(self, block: Int) -> Int {
