@@ -1,3 +1,6 @@
+import random
+import ./plain { PlainHeap, Span }
+
 // The size and kind of each block after the heap's own.
 fn LineHeap.shape(self) -> List<(Int, BlockKind)> { @blocks()[1..].map(b => (b.size, b.kind)) }
 
@@ -111,4 +114,113 @@ test "a request is refused if the free space is enough but in pieces" {
   expect heap.allocate(37) fails NoRoom { size: 37 }
   expect heap.bytes == before
   expect heap.allocate(36) == lines[0]
+}
+
+// The rest of the tests make the same edits to the real heap and the plain one, which have to agree
+// on every offset and every refusal.
+
+// Long lines fill the heap within a few steps.
+type Length = short(u8) | long(u16)
+type Step = add(Length) | allocate(Length) | free(u16)
+
+type Pair { heap: LineHeap = LineHeap.new(), model: PlainHeap = PlainHeap.new(), refusals: Int = 0 }
+
+fn Length.size(self) -> Int {
+  match self {
+    :short(n) => Int(n)
+    :long(n) => Int(n)
+  }
+}
+
+fn Pair.pick(self, n: u16) -> Offset? {
+  lines = @model.lines
+  if lines.is_empty() { none } else { Offset(u16(lines[Int(n) % lines.size].span.start)) }
+}
+
+// New text is random bytes, so that some of it looks like tags and links.
+fn Pair.apply(edit self, step: Step, edit rng: random.Rng) {
+  match step {
+    :add(length) => {
+      text = rng.bytes(length.size())
+      @compare(@model.add(text), (edit heap) => heap.add(text))
+    }
+    :allocate(length) => {
+      zeros = List.filled(length.size(), u8(0))
+      @compare(@model.add(zeros), (edit heap) => heap.allocate(zeros.size))
+    }
+    :free(n) => if @pick(n) is some(line) {
+      @heap.free(line)
+      @model.free(Int(line))
+    }
+  }
+}
+
+fn Pair.compare(edit self, expected: Int?, request: fn(edit LineHeap) -> Offset fails NoRoom) {
+  if expected is some(offset) {
+    expect Int(request(edit @heap)) == offset
+  } else {
+    before = @heap.bytes
+    expect request(edit @heap) fails NoRoom { .. }
+    expect @heap.bytes == before
+    @refusals += 1
+  }
+}
+
+// Reads the array by hand, so that a slip in the heap's own helpers can't hide itself.
+fn Pair.inspect(self) {
+  bytes = @heap.bytes[..]
+  var lines = List<Span>(), gaps = List<Span>(), at = 0, follows_gap = false
+  while at < 65_536 {
+    bits = Int(bytes.load_le16(at))
+    span = Span { start: at, end: at + bits / 4 * 4 }
+    is_gap = bits % 2 == 0
+    expect at + 8 <= span.end <= 65_536 and bytes.load_le16(span.end - 2) == bits
+    expect not (is_gap and follows_gap)
+    if is_gap { gaps.push(span) } else if at > 0 { lines.push(span) }
+    (at, follows_gap) = (span.end, is_gap)
+  }
+
+  expect lines == @model.lines.map(line => line.span)
+  for line in @model.lines { expect @heap.text(Offset(u16(line.span.start))) == line.text }
+
+  queue = @model.queue
+  expect gaps == queue.sorted_by(gap => gap.start)
+  expect bytes.load_le16(2) == (queue.first()?.start else 0)
+  for i, gap in queue {
+    next = queue[(i + 1) % queue.size]
+    expect bytes.load_le16(gap.start + 2) == next.start
+    expect bytes.load_le16(next.start + 4) == gap.start
+  }
+}
+
+type Steps = List<Step> where it.size <= 40
+
+test "it agrees with the plain heap" (steps: Steps) {
+  var pair = Pair {}, rng = random.new(1)
+  for step in steps {
+    pair.apply(step, edit rng)
+    pair.inspect()
+  }
+}
+
+fn random_step(edit rng: random.Rng) -> Step {
+  length: Length = :short(u8(rng.below(if rng.chance(0.3) { 10 } else { 256 })))
+  line = u16(rng.below(1 << 16))
+  match rng.below(10) {
+    0..=3 => :add(length)
+    4..=5 => :allocate(length)
+    else => :free(line)
+  }
+}
+
+// Generated lists of steps are short, and never reach a heap that's full of small pieces.
+test "it agrees with the plain heap when it's crowded with hundreds of lines" {
+  set_time_limit(120s)
+  var pair = Pair {}, rng = random.new(each(1, 2))
+  for count in 1..=8000 {
+    pair.apply(random_step(edit rng), edit rng)
+    if count % 20 == 0 { pair.inspect() }
+  }
+
+  expect pair.model.lines.size > 400 and pair.refusals > 100
 }

@@ -1,0 +1,73 @@
+// A slow, plain heap for the tests to compare with. It shares no code with the real one, and has no
+// tags: it lists its lines, and the free blocks are whatever lies between them.
+
+const first_offset = 8
+const array_size = 65_536
+
+pub data Span { start: Int, end: Int }
+pub data PlainLine { span: Span, text: List<u8> }
+
+pub type PlainHeap {
+  pub readonly lines: List<PlainLine>,  // In order of offset.
+  pub readonly queue: List<Span>,       // The gaps, in the order that the next search tries them.
+}
+
+pub fn PlainHeap.new() -> PlainHeap {
+  PlainHeap { lines: [], queue: [Span { start: first_offset, end: array_size }] }
+}
+
+// Returns the new line's offset, or none if it's refused.
+pub fn PlainHeap.add(edit self, text: [u8]) -> Int? {
+  found = try @queue.find_where(gap => holds(gap, text))
+  @queue = copy @queue[found..] + copy @queue[..found]
+  gap = @queue[0]
+  @put(gap, text)
+  gap.start
+}
+
+pub fn PlainHeap.free(edit self, offset: Int) {
+  at = @position(offset)
+  gap = @surroundings(at)
+  _ = @lines.remove(at)
+  @requeue(gap, gap)
+}
+
+pub fn PlainHeap.text(self, offset: Int) -> List<u8> { @lines[@position(offset)].text }
+
+// Puts a line at the start of a span that has no other.
+fn PlainHeap.put(edit self, span: Span, text: [u8]) {
+  rest = Span { start: span.start + cost(text), end: span.end }
+  is_split = rest.end - rest.start >= 8
+  line = PlainLine {
+    span: Span { ..span, end: if is_split { rest.start } else { span.end } },
+    text,
+  }
+
+  @lines.insert(@lines.count(other => other.span.start < span.start), line)
+  @requeue(span, if is_split { rest } else { none })
+}
+
+// Replaces the gaps inside a span with a new one. It goes first if one of them did, or else last.
+fn PlainHeap.requeue(edit self, span: Span, new_gap: Span?) {
+  was_first = @queue.first() is some(first) and span.start <= first.start < span.end
+  @queue.retain(gap => not span.start <= gap.start < span.end)
+  if new_gap is some(gap) {
+    @queue.insert(if was_first { 0 } else { @queue.size }, gap)
+  }
+}
+
+// From the end of the line before this one to the start of the line after it.
+fn PlainHeap.surroundings(self, at: Int) -> Span {
+  Span {
+    start: if at > 0 { @lines[at - 1].span.end } else { first_offset },
+    end: if at + 1 < @lines.size { @lines[at + 1].span.start } else { array_size },
+  }
+}
+
+fn PlainHeap.position(self, offset: Int) -> Int {
+  @lines.find_where(line => line.span.start == offset) else panic("no line is at {offset}")
+}
+
+fn holds(span: Span, text: [u8]) -> Bool { cost(text) <= span.end - span.start }
+
+fn cost(text: [u8]) -> Int { max(8, (text.size + 7) / 4 * 4) }
