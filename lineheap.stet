@@ -64,13 +64,20 @@ pub fn LineHeap.text(self, line: Offset) -> edit [u8] {
   @bytes[start..start + @text_size(Int(line))]
 }
 
-// Frees a line, and merges its block with any free neighbor.
-pub fn LineHeap.free(edit self, line: Offset) {
-  start = @free_from(Int(line))
-  end = @free_until(Int(line))
-  had_rover = @dequeue_neighbors(Int(line), start, end)
-  @make_free(start, end, had_rover)
+// Cuts a line short, or lengthens it with zeros. If it has to move, `line` is set to its new
+// offset.
+pub fn LineHeap.resize(edit self, edit line: Offset, size: Size) fails NoRoom {
+  old_size = @text_size(Int(line))
+  block = @refit(Int(line), size) else fail NoRoom { size }
+  if size > old_size {
+    @bytes[block + tag_size + old_size..block + tag_size + size].fill(0)
+  }
+
+  line = Offset(u16(block))
 }
+
+// Frees a line, and merges its block with any free neighbor.
+pub fn LineHeap.free(edit self, line: Offset) { @release(Int(line)) }
 
 // Lists every block, in order of offset.
 pub fn LineHeap.blocks(self) -> List<Block> {
@@ -94,8 +101,49 @@ fn LineHeap.place(edit self, text_size: Size) -> Int? {
   block
 }
 
+// Gives a line a new size, and returns where it now is. Any new bytes are left for the caller to
+// write.
+fn LineHeap.refit(edit self, block: Int, text_size: Size) -> Int? {
+  // Most keystrokes only change the padding.
+  needed = block_size_for(text_size)
+  if needed == @tag(block).size() {
+    @make_line(block, block + needed, text_size, false)
+    return block
+  }
+
+  end = @free_until(block)
+  if block + needed <= end {
+    had_rover = @dequeue_neighbors(block, block, end)
+    @make_line(block, end, text_size, had_rover)
+    return block
+  }
+
+  // Sliding back needs no search, and works even if no free block could hold the line by itself.
+  // The text may land on the links of the block before it, so that leaves the queue first.
+  old_size = @text_size(block)
+  start = @free_from(block)
+  if start + needed <= end {
+    had_rover = @dequeue_neighbors(block, start, end)
+    @bytes.copy_items(block + tag_size, start + tag_size, old_size)
+    @make_line(start, end, text_size, had_rover)
+    return start
+  }
+
+  moved = try @place(text_size)
+  @bytes.copy_items(block + tag_size, moved + tag_size, old_size)
+  @release(block)
+  moved
+}
+
+fn LineHeap.release(edit self, block: Int) {
+  start = @free_from(block)
+  end = @free_until(block)
+  had_rover = @dequeue_neighbors(block, start, end)
+  @make_free(start, end, had_rover)
+}
+
 // Puts a line's tags at the start of a run of space that's not in the queue, and frees what's left
-// if that's enough for a block. The run mustn't be followed by a free block.
+// if that's enough for a block. What's left isn't merged, so no free block may follow it.
 fn LineHeap.make_line(edit self, start: Int, end: Int, text_size: Size, has_rover: Bool) {
   var line_end = start + block_size_for(text_size)
   if end - line_end >= min_block_size {

@@ -116,12 +116,71 @@ test "a request is refused if the free space is enough but in pieces" {
   expect heap.allocate(36) == lines[0]
 }
 
+test "a line grows in place, up to the last byte of the free space after it" {
+  (full, lines) = packed([40, 12, 40])
+  var heap = copy full, line = lines[1]
+  for i in [0, 2] { heap.free(lines[i]) }
+
+  for size in 9..=48 {
+    heap.resize(edit line, size)
+    expect line == lines[1] and heap.text(line) == letters(1, 8) + List.filled(size - 8, u8(0))
+  }
+}
+
+test "a line slides back if only the space on both sides together is enough" {
+  (full, lines) = packed([8, 40, 8])
+  var heap = copy full, line = lines[1]
+  for i in [0, 2] { heap.free(lines[i]) }
+
+  heap.resize(edit line, 52)
+  expect line == lines[0] and heap.text(line) == letters(1, 36) + List.filled(16, u8(0))
+}
+
+test "a line that's hemmed in moves, and its old block is freed" {
+  (full, lines) = packed([12, 8, 16])
+  var heap = copy full, line = lines[0]
+  heap.free(lines[2])
+
+  heap.resize(edit line, 9)
+  expect line == lines[2] and heap.text(line) == letters(0, 8) + [0]
+  expect heap.shape()[..3] == [(12, :free), (8, :line), (16, :line)]
+}
+
+test "a shortened line stays put, and what it gives up joins the free space after it" {
+  (full, lines) = packed([40, 8])
+  var heap = copy full, line = lines[0]
+  heap.free(lines[1])
+
+  heap.resize(edit line, 32)
+  expect line == lines[0] and heap.text(line) == letters(0, 32)
+  expect heap.shape()[..2] == [(36, :line), (12, :free)]
+}
+
+test "a line that can't grow is left as it was" {
+  (full, lines) = packed([8, 12, 8])
+  var heap = copy full, line = lines[1]
+  for i in [0, 2] { heap.free(lines[i]) }
+
+  before = heap.bytes
+  expect heap.resize(edit line, each(25, 1 << 56)) fails NoRoom { .. }
+  expect line == lines[1] and heap.bytes == before
+}
+
+test "one line can grow to fill the array, and shrink to nothing" {
+  var heap = LineHeap.new()
+  var line = heap.add("a")
+  heap.resize(edit line, max_line_size)
+  expect heap.shape() == [(room, :line)] and heap.text(line)[0] == 'a'
+  heap.resize(edit line, 0)
+  expect heap.shape() == [(8, :line), (room - 8, :free)]
+}
+
 // The rest of the tests make the same edits to the real heap and the plain one, which have to agree
 // on every offset and every refusal.
 
 // Long lines fill the heap within a few steps.
 type Length = short(u8) | long(u16)
-type Step = add(Length) | allocate(Length) | free(u16)
+type Step = add(Length) | allocate(Length) | free(u16) | resize(u16, Length)
 
 type Pair { heap: LineHeap = LineHeap.new(), model: PlainHeap = PlainHeap.new(), refusals: Int = 0 }
 
@@ -151,6 +210,16 @@ fn Pair.apply(edit self, step: Step, edit rng: random.Rng) {
     :free(n) => if @pick(n) is some(line) {
       @heap.free(line)
       @model.free(Int(line))
+    }
+    :resize(n, length) => if @pick(n) is some(line) {
+      var text = @model.text(Int(line))
+      text.truncate(length.size())
+      text.grow_to(length.size(), 0)
+      @compare(@model.rewrite(Int(line), text), (edit heap) => {
+        var moved = line
+        heap.resize(edit moved, text.size)
+        moved
+      })
     }
   }
 }
@@ -206,10 +275,11 @@ test "it agrees with the plain heap" (steps: Steps) {
 fn random_step(edit rng: random.Rng) -> Step {
   length: Length = :short(u8(rng.below(if rng.chance(0.3) { 10 } else { 256 })))
   line = u16(rng.below(1 << 16))
-  match rng.below(10) {
+  match rng.below(15) {
     0..=3 => :add(length)
     4..=5 => :allocate(length)
-    else => :free(line)
+    6..=9 => :free(line)
+    else => :resize(line, length)
   }
 }
 
@@ -217,7 +287,7 @@ fn random_step(edit rng: random.Rng) -> Step {
 test "it agrees with the plain heap when it's crowded with hundreds of lines" {
   set_time_limit(120s)
   var pair = Pair {}, rng = random.new(each(1, 2))
-  for count in 1..=8000 {
+  for count in 1..=12_000 {
     pair.apply(random_step(edit rng), edit rng)
     if count % 20 == 0 { pair.inspect() }
   }

@@ -25,6 +25,31 @@ pub fn PlainHeap.add(edit self, text: [u8]) -> Int? {
   gap.start
 }
 
+// Gives a line new text. Returns its offset afterward, or none if it's refused.
+pub fn PlainHeap.rewrite(edit self, offset: Int, text: [u8]) -> Int? {
+  at = @position(offset)
+  own = @lines[at].span
+  around = @surroundings(at)
+  onward = Span { start: offset, end: around.end }
+  span = if cost(text) == own.end - own.start {
+    own
+  } else if holds(onward, text) {
+    onward
+  } else {
+    around
+  }
+
+  if holds(span, text) {
+    _ = @lines.remove(at)
+    @put(span, text)
+    return span.start
+  }
+
+  moved = try @add(text)
+  @free(offset)
+  moved
+}
+
 pub fn PlainHeap.free(edit self, offset: Int) {
   at = @position(offset)
   gap = @surroundings(at)
