@@ -76,6 +76,24 @@ pub fn LineHeap.resize(edit self, edit line: Offset, size: Size) fails NoRoom {
   line = Offset(u16(block))
 }
 
+// Replaces a line's bytes from..to with other text, which is how to type, delete or paste. If the
+// line has to move, `line` is set to its new offset.
+pub fn LineHeap.splice(edit self, edit line: Offset, from: Int, to: Int, text: [u8]) fails NoRoom {
+  require 0 <= from <= to <= @text(line).size
+
+  tail_size = @text_size(Int(line)) - to
+  tail_to = from + text.size
+  size = tail_to + tail_size
+
+  // The tail has to move while the line is at its longer size. Only growth can be refused.
+  if tail_to < to { @text(line).copy_items(to, tail_to, tail_size) }
+  block = @refit(Int(line), size) else fail NoRoom { size }
+  start = block + tag_size
+  if tail_to > to { @bytes.copy_items(start + to, start + tail_to, tail_size) }
+  @bytes[start + from..start + tail_to].copy_from(text)
+  line = Offset(u16(block))
+}
+
 // Frees a line, and merges its block with any free neighbor.
 pub fn LineHeap.free(edit self, line: Offset) { @release(Int(line)) }
 

@@ -175,12 +175,50 @@ test "one line can grow to fill the array, and shrink to nothing" {
   expect heap.shape() == [(8, :line), (room - 8, :free)]
 }
 
+test "splice replaces any range of a line, whether or not the line has to move" {
+  var heap = LineHeap.new()
+  original = "a line of text"
+  var line = heap.add(original)
+  neighbor = heap.add("below")
+
+  from = each(0..=original.size)
+  to = each(from..=original.size)
+  text = each("", "X", "SOMETHING LONGER")
+  heap.splice(edit line, from, to, text)
+  expect heap.text(line) == concat([original[..from], text, original[to..]])
+  expect heap.text(neighbor) == "below".bytes
+}
+
+test "in a full heap, a splice can delete but not insert" {
+  (full, lines) = packed([12])
+  var heap = copy full, line = lines[0]
+  expect heap.splice(edit line, 1, 3, "XYZ") fails NoRoom { size: 9 }
+  expect line == lines[0] and heap.bytes == full.bytes
+  heap.splice(edit line, 1, 7, "X")
+  expect heap.text(line) == "aXa".bytes
+}
+
+test "a line can be joined to another, or to itself" {
+  var heap = LineHeap.new()
+  var line = heap.add("tick")
+  below = heap.add("tock")
+  heap.splice(edit line, 4, 4, copy heap.text(below))
+  heap.splice(edit line, 0, 0, copy heap.text(line))
+  expect heap.text(line) == "ticktockticktock".bytes
+}
+
 // The rest of the tests make the same edits to the real heap and the plain one, which have to agree
 // on every offset and every refusal.
 
 // Long lines fill the heap within a few steps.
 type Length = short(u8) | long(u16)
-type Step = add(Length) | allocate(Length) | free(u16) | resize(u16, Length)
+
+type Step =
+  | add(Length)
+  | allocate(Length)
+  | free(u16)
+  | resize(u16, Length)
+  | splice(u16, u16, u8, Length)
 
 type Pair { heap: LineHeap = LineHeap.new(), model: PlainHeap = PlainHeap.new(), refusals: Int = 0 }
 
@@ -218,6 +256,18 @@ fn Pair.apply(edit self, step: Step, edit rng: random.Rng) {
       @compare(@model.rewrite(Int(line), text), (edit heap) => {
         var moved = line
         heap.resize(edit moved, text.size)
+        moved
+      })
+    }
+    :splice(n, column, count, length) => if @pick(n) is some(line) {
+      before = @model.text(Int(line))
+      from = Int(column) % (before.size + 1)
+      to = min(from + Int(count), before.size)
+      text = rng.bytes(length.size())
+      after = concat([before[..from], text, before[to..]])
+      @compare(@model.rewrite(Int(line), after), (edit heap) => {
+        var moved = line
+        heap.splice(edit moved, from, to, text)
         moved
       })
     }
@@ -275,11 +325,12 @@ test "it agrees with the plain heap" (steps: Steps) {
 fn random_step(edit rng: random.Rng) -> Step {
   length: Length = :short(u8(rng.below(if rng.chance(0.3) { 10 } else { 256 })))
   line = u16(rng.below(1 << 16))
-  match rng.below(15) {
+  match rng.below(18) {
     0..=3 => :add(length)
     4..=5 => :allocate(length)
     6..=9 => :free(line)
-    else => :resize(line, length)
+    10..=13 => :resize(line, length)
+    else => :splice(line, u16(rng.below(256)), u8(rng.below(100)), length)
   }
 }
 
