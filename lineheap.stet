@@ -3,21 +3,22 @@
 // The array is a row of blocks, each with a tag at both ends (tag.stet). The first block is the
 // heap's own, and is never freed. It holds the rest of the bookkeeping:
 //
-//     | tag | rover | unused | tag |
+//     | tag | rover (free_queue.stet) | a byte for each page (line_index.stet) | unused | tag |
 
 pub module
 
-part free_queue
+part free_queue, line_index
 
 import ./tag { BlockSize, Tag, block_size_for, min_block_size, tag_size }
 
 pub const capacity = 1 << 16
 
 const rover_at = tag_size
-const own_block_size = min_block_size
+const index_at = rover_at + 2
+const own_block_size = block_size_for(2 + page_count)
 
 // The longest line that fits, in a heap that holds nothing else.
-pub const max_line_size = capacity - own_block_size - 2 * tag_size
+pub const max_line_size: Int = capacity - own_block_size - 2 * tag_size
 
 // Where a line's block starts in the array. It has its own type so that it can't be mixed up with a
 // line number or a column.
@@ -40,6 +41,7 @@ pub data Block { offset: Offset, size: Int, kind: BlockKind }
 pub fn LineHeap.new() -> LineHeap {
   var heap = LineHeap { bytes: [0; capacity] }
   heap.set_tags(0, Tag.used(own_block_size, false))
+  heap.bytes[index_at..index_at + page_count].fill(no_line)
   heap.make_free(own_block_size, capacity, true)
   heap
 }
@@ -60,6 +62,8 @@ pub fn LineHeap.allocate(edit self, size: Size) -> Offset fails NoRoom {
 
 // Returns a line's bytes, and not a copy. If the heap can be edited, then so can they.
 pub fn LineHeap.text(self, line: Offset) -> edit [u8] {
+  require @has(line)
+
   start = Int(line) + tag_size
   @bytes[start..start + @text_size(Int(line))]
 }
@@ -67,6 +71,8 @@ pub fn LineHeap.text(self, line: Offset) -> edit [u8] {
 // Cuts a line short, or lengthens it with zeros. If it has to move, `line` is set to its new
 // offset.
 pub fn LineHeap.resize(edit self, edit line: Offset, size: Size) fails NoRoom {
+  require @has(line)
+
   old_size = @text_size(Int(line))
   block = @refit(Int(line), size) else fail NoRoom { size }
   if size > old_size {
@@ -79,14 +85,17 @@ pub fn LineHeap.resize(edit self, edit line: Offset, size: Size) fails NoRoom {
 // Replaces a line's bytes from..to with other text, which is how to type, delete or paste. If the
 // line has to move, `line` is set to its new offset.
 pub fn LineHeap.splice(edit self, edit line: Offset, from: Int, to: Int, text: [u8]) fails NoRoom {
-  require 0 <= from <= to <= @text(line).size
+  require @has(line), 0 <= from <= to <= @text_size(Int(line))
 
   tail_size = @text_size(Int(line)) - to
   tail_to = from + text.size
   size = tail_to + tail_size
 
   // The tail has to move while the line is at its longer size. Only growth can be refused.
-  if tail_to < to { @text(line).copy_items(to, tail_to, tail_size) }
+  if tail_to < to {
+    @bytes[Int(line) + tag_size..].copy_items(to, tail_to, tail_size)
+  }
+
   block = @refit(Int(line), size) else fail NoRoom { size }
   start = block + tag_size
   if tail_to > to { @bytes.copy_items(start + to, start + tail_to, tail_size) }
@@ -95,7 +104,11 @@ pub fn LineHeap.splice(edit self, edit line: Offset, from: Int, to: Int, text: [
 }
 
 // Frees a line, and merges its block with any free neighbor.
-pub fn LineHeap.free(edit self, line: Offset) { @release(Int(line)) }
+pub fn LineHeap.free(edit self, line: Offset) {
+  require @has(line)
+
+  @release(Int(line))
+}
 
 // Lists every block, in order of offset.
 pub fn LineHeap.blocks(self) -> List<Block> {
@@ -116,6 +129,7 @@ fn LineHeap.place(edit self, text_size: Size) -> Int? {
   end = block + @tag(block).size()
   _ = @dequeue(block)
   @make_line(block, end, text_size, true)
+  @index_line(block)
   block
 }
 
@@ -144,6 +158,8 @@ fn LineHeap.refit(edit self, block: Int, text_size: Size) -> Int? {
     had_rover = @dequeue_neighbors(block, start, end)
     @bytes.copy_items(block + tag_size, start + tag_size, old_size)
     @make_line(start, end, text_size, had_rover)
+    @unindex_line(block, end)
+    @index_line(start)
     return start
   }
 
@@ -158,6 +174,7 @@ fn LineHeap.release(edit self, block: Int) {
   end = @free_until(block)
   had_rover = @dequeue_neighbors(block, start, end)
   @make_free(start, end, had_rover)
+  @unindex_line(block, end)
 }
 
 // Puts a line's tags at the start of a run of space that's not in the queue, and frees what's left

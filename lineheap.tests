@@ -1,4 +1,6 @@
 import random
+import sim
+import tasks
 import ./plain { PlainHeap, Span }
 
 // The size and kind of each block after the heap's own.
@@ -207,6 +209,56 @@ test "a line can be joined to another, or to itself" {
   expect heap.text(line) == "ticktockticktock".bytes
 }
 
+fn LineHeap.accepted_offsets(self) -> List<Int> {
+  var accepted = List<Int>()
+  for at in 0..capacity {
+    if @has(Offset(u16(at))) { accepted.push(at) }
+  }
+
+  accepted
+}
+
+test "text that looks like a block isn't taken for a line" {
+  var heap = LineHeap.new()
+  line = heap.add([0, 0, 9, 0, 'f', 'a', 'k', 'e', 9, 0])
+  expect heap.tag(Int(line) + 4) == Tag.used(8, false)
+  expect heap.accepted_offsets() == [Int(line)]
+}
+
+type Call = text | resize | splice | free
+
+fn make_call(start: LineHeap, call: Call, offset: Offset) {
+  var heap = copy start, line = offset
+  match call {
+    :text => { _ = heap.text(line) }
+    :resize => heap.resize(edit line, 1)
+    :splice => heap.splice(edit line, 0, 0, "")
+    :free => heap.free(line)
+  }
+}
+
+test "every call panics at an offset that was freed, merged away or never a line's" {
+  sim.allow_panics(1)
+  (full, lines) = packed([8, 8, 16])
+  var heap = copy full
+  for i in [0, 1] { heap.free(lines[i]) }
+
+  call = each(Call.all)
+  expect tasks.isolated(() => make_call(heap, call, lines[2])) succeeds
+  wrong = each(lines[0], lines[1], lines[2] + 4, Offset(0), Offset(65_535))
+  expect tasks.isolated(() => make_call(heap, call, wrong)) fails tasks.StopReport { .. }
+}
+
+test "a splice panics at a range that isn't inside its line" {
+  sim.allow_panics(1)
+  (from, to) = each((-1, 0), (2, 1), (0, 4), (4, 4))
+  expect tasks.isolated(() => {
+    var heap = LineHeap.new()
+    var line = heap.add("abc")
+    heap.splice(edit line, from, to, "longer text")
+  }) fails tasks.StopReport { .. }
+}
+
 // The rest of the tests make the same edits to the real heap and the plain one, which have to agree
 // on every offset and every refusal.
 
@@ -302,6 +354,8 @@ fn Pair.inspect(self) {
   expect lines == @model.lines.map(line => line.span)
   for line in @model.lines { expect @heap.text(Offset(u16(line.span.start))) == line.text }
 
+  for gap in gaps { expect not @heap.has(Offset(u16(gap.start))) }
+
   queue = @model.queue
   expect gaps == queue.sorted_by(gap => gap.start)
   expect bytes.load_le16(2) == (queue.first()?.start else 0)
@@ -320,6 +374,8 @@ test "it agrees with the plain heap" (steps: Steps) {
     pair.apply(step, edit rng)
     pair.inspect()
   }
+
+  expect pair.heap.accepted_offsets() == pair.model.lines.map(line => line.span.start)
 }
 
 fn random_step(edit rng: random.Rng) -> Step {
@@ -344,4 +400,5 @@ test "it agrees with the plain heap when it's crowded with hundreds of lines" {
   }
 
   expect pair.model.lines.size > 400 and pair.refusals > 100
+  expect pair.heap.accepted_offsets() == pair.model.lines.map(line => line.span.start)
 }

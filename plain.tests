@@ -1,7 +1,7 @@
 // A slow, plain heap for the tests to compare with. It shares no code with the real one, and has no
 // tags: it lists its lines, and the free blocks are whatever lies between them.
 
-const first_offset = 8
+const first_offset = 264
 const array_size = 65_536
 
 pub data Span { start: Int, end: Int }
