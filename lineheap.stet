@@ -38,6 +38,9 @@ pub type BlockKind = bookkeeping | line | free
 // The size includes the block's tags and padding.
 pub data Block { offset: Offset, size: Int, kind: BlockKind }
 
+// longest_fit is the longest line that could be added now, or none if not even an empty one could.
+pub data Usage { lines: Int, text_bytes: Int, free_bytes: Int, longest_fit: Int? }
+
 pub fn LineHeap.new() -> LineHeap {
   var heap = LineHeap { bytes: [0; capacity] }
   heap.set_tags(0, Tag.used(own_block_size, false))
@@ -121,6 +124,19 @@ pub fn LineHeap.blocks(self) -> List<Block> {
   }
 
   blocks
+}
+
+// Counts what's in the heap, by looking at every block.
+pub fn LineHeap.usage(self) -> Usage {
+  blocks = @blocks()
+  lines = blocks.filter(block => block.kind == :line)
+  free_sizes = blocks.filter(block => block.kind == :free).map(block => block.size)
+  Usage {
+    lines: lines.size,
+    text_bytes: lines.sum(block => @text_size(Int(block.offset))),
+    free_bytes: free_sizes.sum(),
+    longest_fit: free_sizes.max().map(size => size - 2 * tag_size),
+  }
 }
 
 // Finds a block for a new line, whose text is left for the caller to write.

@@ -209,6 +209,16 @@ test "a line can be joined to another, or to itself" {
   expect heap.text(line) == "ticktockticktock".bytes
 }
 
+test "usage counts the lines and the free space, and says what would still fit" {
+  (full, lines) = packed([40, 8, 16])
+  expect full.usage() == Usage { lines: 4, text_bytes: room - 16, free_bytes: 0, longest_fit: none }
+
+  var heap = copy full, line = lines[1]
+  for i in [0, 2] { heap.free(lines[i]) }
+  heap.resize(edit line, 1)
+  expect heap.usage() == Usage { lines: 2, text_bytes: room - 67, free_bytes: 56, longest_fit: 36 }
+}
+
 fn LineHeap.accepted_offsets(self) -> List<Int> {
   var accepted = List<Int>()
   for at in 0..capacity {
