@@ -23,6 +23,16 @@ pub fn LineHeap.has(self, line: Offset) -> Bool {
   at == block and not @tag(at).is_free()
 }
 
+// Every offset from a caller comes through here. As a `require`, this test would be a loop that no
+// caller could prove away, and each of them would get a warning.
+fn LineHeap.block_of(self, line: Offset) -> Int {
+  if not @has(line) {
+    panic("no line starts at this offset: it may have been freed or moved")
+  }
+
+  Int(line)
+}
+
 fn LineHeap.index_line(edit self, block: Int) {
   entry = index_entry(block)
   @bytes[entry] = min(@bytes[entry], u8(block % page_size))

@@ -65,19 +65,16 @@ pub fn LineHeap.allocate(edit self, size: Size) -> Offset fails NoRoom {
 
 // Returns a line's bytes, and not a copy. If the heap can be edited, then so can they.
 pub fn LineHeap.text(self, line: Offset) -> edit [u8] {
-  require @has(line)
-
-  start = Int(line) + tag_size
-  @bytes[start..start + @text_size(Int(line))]
+  block = @block_of(line)
+  @bytes[block + tag_size..block + tag_size + @text_size(block)]
 }
 
 // Cuts a line short, or lengthens it with zeros. If it has to move, `line` is set to its new
 // offset.
 pub fn LineHeap.resize(edit self, edit line: Offset, size: Size) fails NoRoom {
-  require @has(line)
-
-  old_size = @text_size(Int(line))
-  block = @refit(Int(line), size) else fail NoRoom { size }
+  old_block = @block_of(line)
+  old_size = @text_size(old_block)
+  block = @refit(old_block, size) else fail NoRoom { size }
   if size > old_size {
     @bytes[block + tag_size + old_size..block + tag_size + size].fill(0)
   }
@@ -88,18 +85,20 @@ pub fn LineHeap.resize(edit self, edit line: Offset, size: Size) fails NoRoom {
 // Replaces a line's bytes from..to with other text, which is how to type, delete or paste. If the
 // line has to move, `line` is set to its new offset.
 pub fn LineHeap.splice(edit self, edit line: Offset, from: Int, to: Int, text: [u8]) fails NoRoom {
-  require @has(line), 0 <= from <= to <= @text_size(Int(line))
+  old_block = @block_of(line)
+  old_size = @text_size(old_block)
+  if not 0 <= from <= to <= old_size { panic("a splice's range isn't inside its line") }
 
-  tail_size = @text_size(Int(line)) - to
+  tail_size = old_size - to
   tail_to = from + text.size
   size = tail_to + tail_size
 
   // The tail has to move while the line is at its longer size. Only growth can be refused.
   if tail_to < to {
-    @bytes[Int(line) + tag_size..].copy_items(to, tail_to, tail_size)
+    @bytes[old_block + tag_size..].copy_items(to, tail_to, tail_size)
   }
 
-  block = @refit(Int(line), size) else fail NoRoom { size }
+  block = @refit(old_block, size) else fail NoRoom { size }
   start = block + tag_size
   if tail_to > to { @bytes.copy_items(start + to, start + tail_to, tail_size) }
   @bytes[start + from..start + tail_to].copy_from(text)
@@ -107,11 +106,7 @@ pub fn LineHeap.splice(edit self, edit line: Offset, from: Int, to: Int, text: [
 }
 
 // Frees a line, and merges its block with any free neighbor.
-pub fn LineHeap.free(edit self, line: Offset) {
-  require @has(line)
-
-  @release(Int(line))
-}
+pub fn LineHeap.free(edit self, line: Offset) { @release(@block_of(line)) }
 
 // Lists every block, in order of offset.
 pub fn LineHeap.blocks(self) -> List<Block> {
