@@ -51,6 +51,9 @@ pub fn LineHeap.new() -> LineHeap {
 
 // Stores a copy of the text as a new line.
 pub fn LineHeap.add(edit self, text: [u8]) -> Offset fails NoRoom {
+  claim if fails { @bytes == old @bytes }
+  claim never allocates
+
   block = @place(text.size) else fail NoRoom { size: text.size }
   @bytes[block + tag_size..block + tag_size + text.size].copy_from(text)
   Offset(u16(block))
@@ -58,6 +61,9 @@ pub fn LineHeap.add(edit self, text: [u8]) -> Offset fails NoRoom {
 
 // Makes a new line of zeros.
 pub fn LineHeap.allocate(edit self, size: Size) -> Offset fails NoRoom {
+  claim if fails { @bytes == old @bytes }
+  claim never allocates
+
   block = @place(size) else fail NoRoom { size }
   @bytes[block + tag_size..block + tag_size + size].fill(0)
   Offset(u16(block))
@@ -72,6 +78,9 @@ pub fn LineHeap.text(self, line: Offset) -> edit [u8] {
 // Cuts a line short, or lengthens it with zeros. If it has to move, `line` is set to its new
 // offset.
 pub fn LineHeap.resize(edit self, edit line: Offset, size: Size) fails NoRoom {
+  claim if fails { @bytes == old @bytes and line == old line }
+  claim never allocates
+
   old_block = @block_of(line)
   old_size = @text_size(old_block)
   block = @refit(old_block, size) else fail NoRoom { size }
@@ -85,6 +94,9 @@ pub fn LineHeap.resize(edit self, edit line: Offset, size: Size) fails NoRoom {
 // Replaces a line's bytes from..to with other text, which is how to type, delete or paste. If the
 // line has to move, `line` is set to its new offset.
 pub fn LineHeap.splice(edit self, edit line: Offset, from: Int, to: Int, text: [u8]) fails NoRoom {
+  claim if fails { @bytes == old @bytes and line == old line }
+  claim never allocates
+
   old_block = @block_of(line)
   old_size = @text_size(old_block)
   if not 0 <= from <= to <= old_size { panic("a splice's range isn't inside its line") }
@@ -106,7 +118,11 @@ pub fn LineHeap.splice(edit self, edit line: Offset, from: Int, to: Int, text: [
 }
 
 // Frees a line, and merges its block with any free neighbor.
-pub fn LineHeap.free(edit self, line: Offset) { @release(@block_of(line)) }
+pub fn LineHeap.free(edit self, line: Offset) {
+  claim never allocates
+
+  @release(@block_of(line))
+}
 
 // Lists every block, in order of offset.
 pub fn LineHeap.blocks(self) -> List<Block> {
@@ -147,6 +163,8 @@ fn LineHeap.place(edit self, text_size: Size) -> Int? {
 // Gives a line a new size, and returns where it now is. Any new bytes are left for the caller to
 // write.
 fn LineHeap.refit(edit self, block: Int, text_size: Size) -> Int? {
+  claim if result is none { @bytes == old @bytes }
+
   // Most keystrokes only change the padding.
   needed = block_size_for(text_size)
   if needed == @tag(block).size() {
