@@ -11,3 +11,9 @@
 4. If my request is refused, nothing has changed. It's refused only if no run of free space could hold it.
 5. A line that I lengthen stays where it is whenever the free space just after it is enough.
 6. A search starts where the last one stopped.
+7. An offset at which no line starts can't damage the heap.
+
+## Other rules
+- A newly freed block is the last that the next search tries. But if it has merged with the block where the last search stopped, the next one starts with it. The same goes for a free block that a resize changes.
+- A new line takes the start of its free block, and the next search starts with what's left.
+- No line is ever at offset 0, so an editor can use that for "no line".
