@@ -6,10 +6,12 @@
 
 part of lineheap
 
-const page_size = 256
-const page_count = capacity / page_size
+// With smaller pages, the index would leave no room for the rest of the heap's own block.
+const page_size = 288
+const page_count = (capacity + page_size - 1) / page_size
 
-// No line starts in this page. It's larger than any real entry, which is a multiple of four.
+// No line starts in this page. It's larger than any real entry, which counts in steps of four
+// bytes.
 const no_line: u8 = 255
 
 // Whether a line starts at this offset. That's never so of offset 0.
@@ -18,7 +20,7 @@ pub fn LineHeap.has(self, line: Offset) -> Bool {
   first = @bytes[index_entry(block)]
   if first == no_line { return false }
 
-  var at = block - block % page_size + first
+  var at = block - block % page_size + Int(first) * alignment
   while at < block { at += @tag(at).size() }
   at == block and not @tag(at).is_free()
 }
@@ -35,15 +37,15 @@ fn LineHeap.block_of(self, line: Offset) -> Int {
 
 fn LineHeap.index_line(edit self, block: Int) {
   entry = index_entry(block)
-  @bytes[entry] = min(@bytes[entry], u8(block % page_size))
+  @bytes[entry] = min(@bytes[entry], place_in_page(block))
 }
 
 // next_line is where the line after this one starts, or the end of the array.
 fn LineHeap.unindex_line(edit self, block: Int, next_line: Int) {
   entry = index_entry(block)
-  if @bytes[entry] == block % page_size {
-    @bytes[entry] = if index_entry(next_line) == entry {
-      u8(next_line % page_size)
+  if @bytes[entry] == place_in_page(block) {
+    @bytes[entry] = if next_line < capacity and index_entry(next_line) == entry {
+      place_in_page(next_line)
     } else {
       no_line
     }
@@ -51,3 +53,5 @@ fn LineHeap.unindex_line(edit self, block: Int, next_line: Int) {
 }
 
 fn index_entry(block: Int) -> Int { index_at + block / page_size }
+
+fn place_in_page(block: Int) -> u8 { u8(block % page_size / alignment) }

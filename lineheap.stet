@@ -3,19 +3,24 @@
 // The array is a row of blocks, each with a tag at both ends (tag.stet). The first block is the
 // heap's own, and is never freed. It holds the rest of the bookkeeping:
 //
-//     | tag | rover (free_queue.stet) | a byte for each page (line_index.stet) | unused | tag |
+//     | tag | rover (free_queue.stet) | totals | a byte for each page (line_index.stet) | tag |
 
 pub module
 
 part free_queue, line_index
 
-import ./tag { BlockSize, Tag, block_size_for, min_block_size, tag_size }
+import ./tag { BlockSize, Tag, alignment, block_size_for, min_block_size, tag_size }
 
 pub const capacity = 1 << 16
 
 const rover_at = tag_size
-const index_at = rover_at + 2
-const own_block_size = block_size_for(2 + page_count)
+const line_count_at = rover_at + 2
+const text_bytes_at = line_count_at + 2
+const free_bytes_at = text_bytes_at + 2
+const index_at = own_block_size - tag_size - page_count
+
+// Callers can see this size, in their offsets and in the longest line.
+const own_block_size = 264
 
 // The longest line that fits, in a heap that holds nothing else.
 pub const max_line_size: Int = capacity - own_block_size - 2 * tag_size
@@ -51,7 +56,7 @@ pub fn LineHeap.new() -> LineHeap {
 
 // Stores a copy of the text as a new line.
 pub fn LineHeap.add(edit self, text: [u8]) -> Offset fails NoRoom {
-  claim if fails { @bytes == old @bytes }
+  tested claim if fails { @bytes == old @bytes }
   claim never allocates
 
   block = @place(text.size) else fail NoRoom { size: text.size }
@@ -61,7 +66,7 @@ pub fn LineHeap.add(edit self, text: [u8]) -> Offset fails NoRoom {
 
 // Makes a new line of zeros.
 pub fn LineHeap.allocate(edit self, size: Size) -> Offset fails NoRoom {
-  claim if fails { @bytes == old @bytes }
+  tested claim if fails { @bytes == old @bytes }
   claim never allocates
 
   block = @place(size) else fail NoRoom { size }
@@ -78,7 +83,7 @@ pub fn LineHeap.text(self, line: Offset) -> edit [u8] {
 // Cuts a line short, or lengthens it with zeros. If it has to move, `line` is set to its new
 // offset.
 pub fn LineHeap.resize(edit self, edit line: Offset, size: Size) fails NoRoom {
-  claim if fails { @bytes == old @bytes and line == old line }
+  tested claim if fails { @bytes == old @bytes and line == old line }
   claim never allocates
 
   old_block = @block_of(line)
@@ -94,7 +99,7 @@ pub fn LineHeap.resize(edit self, edit line: Offset, size: Size) fails NoRoom {
 // Replaces a line's bytes from..to with other text, which is how to type, delete or paste. If the
 // line has to move, `line` is set to its new offset.
 pub fn LineHeap.splice(edit self, edit line: Offset, from: Int, to: Int, text: [u8]) fails NoRoom {
-  claim if fails { @bytes == old @bytes and line == old line }
+  tested claim if fails { @bytes == old @bytes and line == old line }
   claim never allocates
 
   old_block = @block_of(line)
@@ -137,16 +142,15 @@ pub fn LineHeap.blocks(self) -> List<Block> {
   blocks
 }
 
-// Counts what's in the heap, by looking at every block.
+// Says what's in the heap, from running totals and a look at the free blocks.
 pub fn LineHeap.usage(self) -> Usage {
-  blocks = @blocks()
-  lines = blocks.filter(block => block.kind == :line)
-  free_sizes = blocks.filter(block => block.kind == :free).map(block => block.size)
+  claim never allocates
+
   Usage {
-    lines: lines.size,
-    text_bytes: lines.sum(block => @text_size(Int(block.offset))),
-    free_bytes: free_sizes.sum(),
-    longest_fit: free_sizes.max().map(size => size - 2 * tag_size),
+    lines: @word(line_count_at),
+    text_bytes: @word(text_bytes_at),
+    free_bytes: @word(free_bytes_at),
+    longest_fit: @largest_free().map(size => size - 2 * tag_size),
   }
 }
 
@@ -157,17 +161,20 @@ fn LineHeap.place(edit self, text_size: Size) -> Int? {
   _ = @dequeue(block)
   @make_line(block, end, text_size, true)
   @index_line(block)
+  @add_to(line_count_at, 1)
   block
 }
 
 // Gives a line a new size, and returns where it now is. Any new bytes are left for the caller to
 // write.
 fn LineHeap.refit(edit self, block: Int, text_size: Size) -> Int? {
-  claim if result is none { @bytes == old @bytes }
+  tested claim if result is none { @bytes == old @bytes }
 
   // Most keystrokes only change the padding.
   needed = block_size_for(text_size)
+  old_size = @text_size(block)
   if needed == @tag(block).size() {
+    @add_to(text_bytes_at, -old_size)
     @make_line(block, block + needed, text_size, false)
     return block
   }
@@ -175,16 +182,17 @@ fn LineHeap.refit(edit self, block: Int, text_size: Size) -> Int? {
   end = @free_until(block)
   if block + needed <= end {
     had_rover = @dequeue_neighbors(block, block, end)
+    @add_to(text_bytes_at, -old_size)
     @make_line(block, end, text_size, had_rover)
     return block
   }
 
   // Sliding back needs no search, and works even if no free block could hold the line by itself.
   // The text may land on the links of the block before it, so that leaves the queue first.
-  old_size = @text_size(block)
   start = @free_from(block)
   if start + needed <= end {
     had_rover = @dequeue_neighbors(block, start, end)
+    @add_to(text_bytes_at, -old_size)
     @bytes.copy_items(block + tag_size, start + tag_size, old_size)
     @make_line(start, end, text_size, had_rover)
     @unindex_line(block, end)
@@ -199,6 +207,8 @@ fn LineHeap.refit(edit self, block: Int, text_size: Size) -> Int? {
 }
 
 fn LineHeap.release(edit self, block: Int) {
+  @add_to(line_count_at, -1)
+  @add_to(text_bytes_at, -@text_size(block))
   start = @free_from(block)
   end = @free_until(block)
   had_rover = @dequeue_neighbors(block, start, end)
@@ -216,6 +226,7 @@ fn LineHeap.make_line(edit self, start: Int, end: Int, text_size: Size, has_rove
     line_end = end
   }
 
+  @add_to(text_bytes_at, text_size)
   padding = line_end - start - 2 * tag_size - text_size
   @set_tags(start, Tag.used(line_end - start, padding > 0))
   if padding > 0 { @bytes[line_end - tag_size - 1] = u8(padding) }
@@ -223,6 +234,7 @@ fn LineHeap.make_line(edit self, start: Int, end: Int, text_size: Size, has_rove
 
 fn LineHeap.make_free(edit self, start: Int, end: Int, has_rover: Bool) {
   @set_tags(start, Tag.free(end - start))
+  @add_to(free_bytes_at, end - start)
   @enqueue(start, has_rover)
 }
 
@@ -260,3 +272,10 @@ fn LineHeap.set_tags(edit self, block: Int, both: Tag) {
   @bytes.store_le16(block, both.bits)
   @bytes.store_le16(block + both.size() - tag_size, both.bits)
 }
+
+// The links and totals are two bytes each.
+fn LineHeap.word(self, at: Int) -> Int { Int(@bytes.load_le16(at)) }
+
+fn LineHeap.set_word(edit self, at: Int, value: Int) { @bytes.store_le16(at, u16(value)) }
+
+fn LineHeap.add_to(edit self, at: Int, change: Int) { @set_word(at, @word(at) + change) }

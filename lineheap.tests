@@ -235,6 +235,8 @@ test "text that looks like a block isn't taken for a line" {
   expect heap.accepted_offsets() == [Int(line)]
 }
 
+test "the heap's own fields end before its index starts" { expect free_bytes_at + 2 <= index_at }
+
 type Call = text | resize | splice | free
 
 fn make_call(start: LineHeap, call: Call, offset: Offset) {
@@ -365,6 +367,14 @@ fn Pair.inspect(self) {
   for line in @model.lines { expect @heap.text(Offset(u16(line.span.start))) == line.text }
 
   for gap in gaps { expect not @heap.has(Offset(u16(gap.start))) }
+
+  gap_sizes = gaps.map(gap => gap.end - gap.start)
+  expect @heap.usage() == Usage {
+    lines: lines.size,
+    text_bytes: @model.lines.sum(line => line.text.size),
+    free_bytes: gap_sizes.sum(),
+    longest_fit: gap_sizes.max().map(size => size - 4),
+  }
 
   queue = @model.queue
   expect gaps == queue.sorted_by(gap => gap.start)
