@@ -3,8 +3,13 @@
 //
 // For each page of the array, one byte says where the first line that starts in that page is. From
 // there the tags can be trusted, and any other line of the page is a few blocks away.
+//
+// An editor mostly comes back to the line that it changed last. So the heap keeps that line's
+// offset and size, and needs no walk for it.
 
 part of lineheap
+
+import hint
 
 // With smaller pages, the index would leave no room for the rest of the heap's own block.
 const page_size = 288
@@ -25,15 +30,30 @@ pub fn LineHeap.has(self, line: Offset) -> Bool {
   at == block and not @tag(at).is_free()
 }
 
-// Every offset from a caller comes through here. As a `require`, this test would be a loop that no
-// caller could prove away, and each of them would get a warning.
-fn LineHeap.block_of(self, line: Offset) -> Int {
+// Returns the size of a line's text. Every offset from a caller comes through here.
+inline fn LineHeap.checked_size(self, line: Offset) -> Size {
+  // The high halves cancel only if this is the latest line.
+  size = @bytes.load_le32(latest_at) ^ (u32(line) << 16)
+  if size <= max_line_size { Int(size) } else { @look_up_size(line) }
+}
+
+// As a `require`, this test would be a loop that no caller could prove away, and each of them would
+// get a warning.
+fn LineHeap.look_up_size(self, line: Offset) -> Size {
+  hint.no_inline()
   if not @has(line) {
     panic("no line starts at this offset: it may have been freed or moved")
   }
 
-  Int(line)
+  @text_size(Int(line))
 }
+
+fn LineHeap.set_latest(edit self, block: Int, text_size: Size) {
+  @bytes.store_le32(latest_at, u32((block << 16) + text_size))
+}
+
+// No line is this long, so no offset matches.
+fn LineHeap.forget_latest(edit self) { @set_latest(0, max_line_size + 1) }
 
 fn LineHeap.index_line(edit self, block: Int) {
   entry = index_entry(block)

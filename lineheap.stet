@@ -3,7 +3,7 @@
 // The array is a row of blocks, each with a tag at both ends (tag.stet). The first block is the
 // heap's own, and is never freed. It holds the rest of the bookkeeping:
 //
-//     | tag | rover (free_queue.stet) | totals | a byte for each page (line_index.stet) | tag |
+//     | tag | rover (free_queue.stet) | totals | latest line and page index (line_index.stet) | tag |
 
 pub module
 
@@ -17,6 +17,7 @@ const rover_at = tag_size
 const line_count_at = rover_at + 2
 const text_bytes_at = line_count_at + 2
 const free_bytes_at = text_bytes_at + 2
+const latest_at = free_bytes_at + 2
 const index_at = own_block_size - tag_size - page_count
 
 // Callers can see this size, in their offsets and in the longest line.
@@ -50,6 +51,7 @@ pub fn LineHeap.new() -> LineHeap {
   var heap = LineHeap { bytes: [0; capacity] }
   heap.set_tags(0, Tag.used(own_block_size, false))
   heap.bytes[index_at..index_at + page_count].fill(no_line)
+  heap.forget_latest()
   heap.make_free(own_block_size, capacity, true)
   heap
 }
@@ -59,7 +61,7 @@ pub fn LineHeap.add(edit self, text: [u8]) -> Offset fails NoRoom {
   tested claim if fails { @bytes == old @bytes }
   claim never allocates
 
-  block = @place(text.size) else fail NoRoom { size: text.size }
+  block = @new_line(text.size) else fail NoRoom { size: text.size }
   @bytes[block + tag_size..block + tag_size + text.size].copy_from(text)
   Offset(u16(block))
 }
@@ -69,15 +71,15 @@ pub fn LineHeap.allocate(edit self, size: Size) -> Offset fails NoRoom {
   tested claim if fails { @bytes == old @bytes }
   claim never allocates
 
-  block = @place(size) else fail NoRoom { size }
+  block = @new_line(size) else fail NoRoom { size }
   @bytes[block + tag_size..block + tag_size + size].fill(0)
   Offset(u16(block))
 }
 
 // Returns a line's bytes, and not a copy. If the heap can be edited, then so can they.
-pub fn LineHeap.text(self, line: Offset) -> edit [u8] {
-  block = @block_of(line)
-  @bytes[block + tag_size..block + tag_size + @text_size(block)]
+pub inline fn LineHeap.text(self, line: Offset) -> edit [u8] {
+  start = Int(line) + tag_size
+  @bytes[start..start + @checked_size(line)]
 }
 
 // Cuts a line short, or lengthens it with zeros. If it has to move, `line` is set to its new
@@ -86,9 +88,9 @@ pub fn LineHeap.resize(edit self, edit line: Offset, size: Size) fails NoRoom {
   tested claim if fails { @bytes == old @bytes and line == old line }
   claim never allocates
 
-  old_block = @block_of(line)
-  old_size = @text_size(old_block)
-  block = @refit(old_block, size) else fail NoRoom { size }
+  old_block = Int(line)
+  old_size = @checked_size(line)
+  block = @refit(old_block, old_size, size) else fail NoRoom { size }
   if size > old_size {
     @bytes[block + tag_size + old_size..block + tag_size + size].fill(0)
   }
@@ -98,12 +100,13 @@ pub fn LineHeap.resize(edit self, edit line: Offset, size: Size) fails NoRoom {
 
 // Replaces a line's bytes from..to with other text, which is how to type, delete or paste. If the
 // line has to move, `line` is set to its new offset.
-pub fn LineHeap.splice(edit self, edit line: Offset, from: Int, to: Int, text: [u8]) fails NoRoom {
+pub inline fn LineHeap.splice(edit self, edit line: Offset, from: Int, to: Int, text: [u8])
+    fails NoRoom {
   tested claim if fails { @bytes == old @bytes and line == old line }
   claim never allocates
 
-  old_block = @block_of(line)
-  old_size = @text_size(old_block)
+  old_block = Int(line)
+  old_size = @checked_size(line)
   if not 0 <= from <= to <= old_size { panic("a splice's range isn't inside its line") }
 
   tail_size = old_size - to
@@ -115,7 +118,7 @@ pub fn LineHeap.splice(edit self, edit line: Offset, from: Int, to: Int, text: [
     @bytes[old_block + tag_size..].copy_items(to, tail_to, tail_size)
   }
 
-  block = @refit(old_block, size) else fail NoRoom { size }
+  block = @refit(old_block, old_size, size) else fail NoRoom { size }
   start = block + tag_size
   if tail_to > to { @bytes.copy_items(start + to, start + tail_to, tail_size) }
   @bytes[start + from..start + tail_to].copy_from(text)
@@ -126,7 +129,10 @@ pub fn LineHeap.splice(edit self, edit line: Offset, from: Int, to: Int, text: [
 pub fn LineHeap.free(edit self, line: Offset) {
   claim never allocates
 
-  @release(@block_of(line))
+  @add_to(text_bytes_at, -@checked_size(line))
+  @add_to(line_count_at, -1)
+  @release(Int(line))
+  @forget_latest()
 }
 
 // Lists every block, in order of offset.
@@ -154,35 +160,52 @@ pub fn LineHeap.usage(self) -> Usage {
   }
 }
 
-// Finds a block for a new line, whose text is left for the caller to write.
+// Makes a line, whose text is left for the caller to write.
+fn LineHeap.new_line(edit self, text_size: Size) -> Int? {
+  block = try @place(text_size)
+  @add_to(line_count_at, 1)
+  @add_to(text_bytes_at, text_size)
+  @set_latest(block, text_size)
+  block
+}
+
+// Searches for a free block, and puts a line's tags at its start.
 fn LineHeap.place(edit self, text_size: Size) -> Int? {
   block = try @search(block_size_for(text_size))
   end = block + @tag(block).size()
   _ = @dequeue(block)
   @make_line(block, end, text_size, true)
   @index_line(block)
-  @add_to(line_count_at, 1)
   block
 }
 
 // Gives a line a new size, and returns where it now is. Any new bytes are left for the caller to
 // write.
-fn LineHeap.refit(edit self, block: Int, text_size: Size) -> Int? {
+inline fn LineHeap.refit(edit self, block: Int, old_size: Size, text_size: Size) -> Int? {
   tested claim if result is none { @bytes == old @bytes }
 
   // Most keystrokes only change the padding.
-  needed = block_size_for(text_size)
-  old_size = @text_size(block)
-  if needed == @tag(block).size() {
-    @add_to(text_bytes_at, -old_size)
-    @make_line(block, block + needed, text_size, false)
-    return block
+  var start = block
+  block_size = @tag(block).size()
+  if block_size == block_size_for(text_size) {
+    @tag_line(block, block_size, text_size)
+  } else {
+    start = try @reshape(block, old_size, text_size)
   }
 
+  @add_to(text_bytes_at, text_size - old_size)
+  @set_latest(start, text_size)
+  start
+}
+
+// The part of `refit` for a line whose block is too large or too small.
+fn LineHeap.reshape(edit self, block: Int, old_size: Size, text_size: Size) -> Int? {
+  tested claim if result is none { @bytes == old @bytes }
+
+  needed = block_size_for(text_size)
   end = @free_until(block)
   if block + needed <= end {
     had_rover = @dequeue_neighbors(block, block, end)
-    @add_to(text_bytes_at, -old_size)
     @make_line(block, end, text_size, had_rover)
     return block
   }
@@ -192,7 +215,6 @@ fn LineHeap.refit(edit self, block: Int, text_size: Size) -> Int? {
   start = @free_from(block)
   if start + needed <= end {
     had_rover = @dequeue_neighbors(block, start, end)
-    @add_to(text_bytes_at, -old_size)
     @bytes.copy_items(block + tag_size, start + tag_size, old_size)
     @make_line(start, end, text_size, had_rover)
     @unindex_line(block, end)
@@ -207,8 +229,6 @@ fn LineHeap.refit(edit self, block: Int, text_size: Size) -> Int? {
 }
 
 fn LineHeap.release(edit self, block: Int) {
-  @add_to(line_count_at, -1)
-  @add_to(text_bytes_at, -@text_size(block))
   start = @free_from(block)
   end = @free_until(block)
   had_rover = @dequeue_neighbors(block, start, end)
@@ -226,10 +246,16 @@ fn LineHeap.make_line(edit self, start: Int, end: Int, text_size: Size, has_rove
     line_end = end
   }
 
-  @add_to(text_bytes_at, text_size)
-  padding = line_end - start - 2 * tag_size - text_size
-  @set_tags(start, Tag.used(line_end - start, padding > 0))
-  if padding > 0 { @bytes[line_end - tag_size - 1] = u8(padding) }
+  @tag_line(start, line_end - start, text_size)
+}
+
+inline fn LineHeap.tag_line(edit self, block: Int, block_size: BlockSize, text_size: Size) {
+  padding = block_size - 2 * tag_size - text_size
+  is_padded = padding > 0
+
+  // With no padding, the count goes where the tag is about to, which saves a branch.
+  @bytes[block + block_size - tag_size - Int(is_padded)] = u8(padding)
+  @set_tags(block, Tag.used(block_size, is_padded))
 }
 
 fn LineHeap.make_free(edit self, start: Int, end: Int, has_rover: Bool) {
@@ -262,7 +288,7 @@ fn LineHeap.dequeue_neighbors(edit self, block: Int, start: Int, end: Int) -> Bo
 
 fn LineHeap.text_size(self, block: Int) -> Int {
   found = @tag(block)
-  padding = if found.is_padded() { Int(@bytes[block + found.size() - tag_size - 1]) } else { 0 }
+  padding = Int(@bytes[block + found.size() - tag_size - 1]) * Int(found.is_padded())
   found.size() - 2 * tag_size - padding
 }
 

@@ -235,7 +235,7 @@ test "text that looks like a block isn't taken for a line" {
   expect heap.accepted_offsets() == [Int(line)]
 }
 
-test "the heap's own fields end before its index starts" { expect free_bytes_at + 2 <= index_at }
+test "the heap's own fields end before its index starts" { expect latest_at + 4 <= index_at }
 
 type Call = text | resize | splice | free
 
@@ -259,6 +259,25 @@ test "every call panics at an offset that was freed, merged away or never a line
   expect tasks.isolated(() => make_call(heap, call, lines[2])) succeeds
   wrong = each(lines[0], lines[1], lines[2] + 4, Offset(0), Offset(65_535))
   expect tasks.isolated(() => make_call(heap, call, wrong)) fails tasks.StopReport { .. }
+}
+
+test "the line that was edited last isn't taken for a line once it has been freed or has moved" {
+  sim.allow_panics(1)
+  var heap = LineHeap.new()
+  stale = heap.add("abc")
+  _ = heap.add("below")
+  var line = stale
+  heap.resize(edit line, 4)
+  if each(true, false) { heap.free(line) } else { heap.resize(edit line, 100) }
+
+  call = each(Call.all)
+  expect tasks.isolated(() => make_call(heap, call, stale)) fails tasks.StopReport { .. }
+}
+
+test "a new heap has no line at offset 0" {
+  sim.allow_panics(1)
+  call = each(Call.all)
+  expect tasks.isolated(() => make_call(LineHeap.new(), call, 0)) fails tasks.StopReport { .. }
 }
 
 test "a splice panics at a range that isn't inside its line" {
