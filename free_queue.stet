@@ -1,71 +1,128 @@
-// The free blocks, linked in a ring through their own bytes, so that a search never steps over a
-// line. The rover is the one that the next search tries first. That makes the ring a queue, whose
-// back is the block before the rover.
+// The free blocks, linked in a queue through their own bytes, so that a search never steps over a
+// line. A search starts at the front, and sends the blocks that it passes to the back.
+//
+// Most free blocks are scraps that hardly any line fits. So the largest few are also in a second
+// queue, in the same order, and a search for a long line looks only at those. Which blocks count as
+// large changes how long a search takes, but never what it finds.
+//
+//     a free block:  | tag | next | previous | next large | previous large | ... | tag |
+//
+// Each queue is a ring. The heap's own block has the same links, and stands between back and front.
 
 part of lineheap
 
-const next_link = tag_size
-const previous_link = tag_size + 2
+// A queue is known by where a block has its links for it.
+type Queue = Int where it == all_blocks or it == large_blocks
 
-// The rover's value when nothing is free. The block at this offset is the heap's own.
-const no_block = 0
+const all_blocks = tag_size
+const large_blocks = all_blocks + links_size
+const links_size = 4
+const head = 0
 
-// Moves the rover on to the first block that's large enough. If none is, it stays where it was.
-fn LineHeap.search(edit self, block_size: Int) -> Int? {
-  first = @word(rover_at)
-  if first == no_block { return none }
+// The smallest block that has room for both pairs of links.
+const min_large_size = min_block_size + links_size
 
-  var block = first
-  while @tag(block).size() < block_size {
-    block = @word(block + next_link)
-    if block == first { return none }
-  }
+// One free block in this many is meant to be large. As the blocks change, the size that it takes is
+// chosen again, seldom enough that a walk of all of them costs little.
+const blocks_per_large = 16
+const searches_per_choice = 512
 
-  @set_word(rover_at, block)
+// There can only be 128 blocks of this size, so there's no need to tell larger ones apart.
+const max_large_size = 512
+
+// Sends blocks to the back until one that's large enough is at the front. If there's none, nothing
+// changes.
+inline fn LineHeap.search(edit self, block_size: Int) -> Int? {
+  is_large = block_size >= @word(large_size_at)
+  queue: Queue = if is_large { large_blocks } else { all_blocks }
+  var block = @next(queue, head)
+  while block != head and @tag(block).size() < block_size { block = @next(queue, block) }
+  if block == head { return none }
+
+  // A search for a small block can't have passed a large one.
+  @turn_to(all_blocks, block)
+  if is_large { @turn_to(large_blocks, block) }
+
+  if @word(searches_left_at) == 0 { @choose_large_blocks() } else { @add_to(searches_left_at, -1) }
   block
 }
 
 // The size of the largest free block.
 fn LineHeap.largest_free(self) -> Int? {
-  first = @word(rover_at)
-  if first == no_block { return none }
-
-  var block = first, largest = 0
-  loop {
+  queue: Queue = if @next(large_blocks, head) == head { all_blocks } else { large_blocks }
+  var block = @next(queue, head), largest = 0
+  while block != head {
     largest = max(largest, @tag(block).size())
-    block = @word(block + next_link)
-    if block == first { return largest }
+    block = @next(queue, block)
+  }
+
+  if largest == 0 { none } else { largest }
+}
+
+// Adds a free block at the front, or else at the back.
+inline fn LineHeap.enqueue(edit self, block: Int, size: Int, at_front: Bool) {
+  @add_to(free_bytes_at, size)
+  @link(all_blocks, block, at_front)
+  if size >= @word(large_size_at) { @link(large_blocks, block, at_front) }
+}
+
+// Takes a free block out, and returns whether it was at the front.
+inline fn LineHeap.dequeue(edit self, block: Int, size: Int) -> Bool {
+  @add_to(free_bytes_at, -size)
+  if size >= @word(large_size_at) { _ = @unlink(large_blocks, block) }
+  @unlink(all_blocks, block)
+}
+
+// Sets the size from which a block is large, and makes their queue anew.
+fn LineHeap.choose_large_blocks(edit self) {
+  hint.no_inline()
+  var counts = [0; max_large_size / alignment + 1], block = @next(all_blocks, head)
+  while block != head {
+    counts[min(@tag(block).size(), max_large_size) / alignment] += 1
+    block = @next(all_blocks, block)
+  }
+
+  var large_size = max_large_size, wanted = counts.sum() / blocks_per_large
+  while large_size > min_large_size {
+    wanted -= counts[large_size / alignment]
+    if wanted < counts[large_size / alignment - 1] { break }
+    large_size -= alignment
+  }
+
+  @set_word(large_size_at, large_size)
+  @set_word(searches_left_at, searches_per_choice)
+  @join(large_blocks, head, head)
+  block = @next(all_blocks, head)
+  while block != head {
+    if @tag(block).size() >= large_size { @link(large_blocks, block, false) }
+    block = @next(all_blocks, block)
   }
 }
 
-// Adds a block at the back of the queue, or at the front if the rover is to rest on it.
-fn LineHeap.enqueue(edit self, block: Int, has_rover: Bool) {
-  front = @word(rover_at)
-  if front == no_block {
-    @join(block, block)
-  } else {
-    @join(@word(front + previous_link), block)
-    @join(block, front)
-  }
-
-  if has_rover or front == no_block { @set_word(rover_at, block) }
+// Moves the head to just before a block, which puts that block at the front.
+inline fn LineHeap.turn_to(edit self, queue: Queue, block: Int) {
+  _ = @unlink(queue, head)
+  @join(queue, @previous(queue, block), head)
+  @join(queue, head, block)
 }
 
-// Takes a block out of the queue, and returns whether the rover was on it.
-fn LineHeap.dequeue(edit self, block: Int) -> Bool {
-  @add_to(free_bytes_at, -@tag(block).size())
-  next = @word(block + next_link)
-  @join(@word(block + previous_link), next)
-
-  had_rover = @word(rover_at) == block
-  if had_rover {
-    @set_word(rover_at, if next == block { no_block } else { next })
-  }
-
-  had_rover
+inline fn LineHeap.link(edit self, queue: Queue, block: Int, at_front: Bool) {
+  (front, back) = (@next(queue, head), @previous(queue, head))
+  @join(queue, if at_front { head } else { back }, block)
+  @join(queue, block, if at_front { front } else { head })
 }
 
-fn LineHeap.join(edit self, first: Int, second: Int) {
-  @set_word(first + next_link, second)
-  @set_word(second + previous_link, first)
+inline fn LineHeap.unlink(edit self, queue: Queue, block: Int) -> Bool {
+  previous = @previous(queue, block)
+  @join(queue, previous, @next(queue, block))
+  previous == head
 }
+
+inline fn LineHeap.join(edit self, queue: Queue, first: Int, second: Int) {
+  @set_word(first + queue, second)
+  @set_word(second + queue + 2, first)
+}
+
+inline fn LineHeap.next(self, queue: Queue, block: Int) -> Int { @word(block + queue) }
+
+inline fn LineHeap.previous(self, queue: Queue, block: Int) -> Int { @word(block + queue + 2) }

@@ -3,7 +3,7 @@
 // The array is a row of blocks, each with a tag at both ends (tag.stet). The first block is the
 // heap's own, and is never freed. It holds the rest of the bookkeeping:
 //
-//     | tag | rover (free_queue.stet) | totals | latest line and page index (line_index.stet) | tag |
+//     | tag | queues (free_queue.stet) | totals | latest line, page index (line_index.stet) | tag |
 
 pub module
 
@@ -13,8 +13,9 @@ import ./tag { BlockSize, Tag, alignment, block_size_for, min_block_size, tag_si
 
 pub const capacity = 1 << 16
 
-const rover_at = tag_size
-const line_count_at = rover_at + 2
+const large_size_at = large_blocks + links_size
+const searches_left_at = large_size_at + 2
+const line_count_at = searches_left_at + 2
 const text_bytes_at = line_count_at + 2
 const free_bytes_at = text_bytes_at + 2
 const latest_at = free_bytes_at + 2
@@ -52,6 +53,7 @@ pub fn LineHeap.new() -> LineHeap {
   heap.set_tags(0, Tag.used(own_block_size, false))
   heap.bytes[index_at..index_at + page_count].fill(no_line)
   heap.forget_latest()
+  heap.choose_large_blocks()
   heap.make_free(own_block_size, capacity, true)
   heap
 }
@@ -173,7 +175,7 @@ fn LineHeap.new_line(edit self, text_size: Size) -> Int? {
 fn LineHeap.place(edit self, text_size: Size) -> Int? {
   block = try @search(block_size_for(text_size))
   end = block + @tag(block).size()
-  _ = @dequeue(block)
+  _ = @dequeue(block, end - block)
   @make_line(block, end, text_size, true)
   @index_line(block)
   block
@@ -205,8 +207,8 @@ fn LineHeap.reshape(edit self, block: Int, old_size: Size, text_size: Size) -> I
   needed = block_size_for(text_size)
   end = @free_until(block)
   if block + needed <= end {
-    had_rover = @dequeue_neighbors(block, block, end)
-    @make_line(block, end, text_size, had_rover)
+    was_at_front = @dequeue_neighbors(block, block, end)
+    @make_line(block, end, text_size, was_at_front)
     return block
   }
 
@@ -214,9 +216,9 @@ fn LineHeap.reshape(edit self, block: Int, old_size: Size, text_size: Size) -> I
   // The text may land on the links of the block before it, so that leaves the queue first.
   start = @free_from(block)
   if start + needed <= end {
-    had_rover = @dequeue_neighbors(block, start, end)
+    was_at_front = @dequeue_neighbors(block, start, end)
     @bytes.copy_items(block + tag_size, start + tag_size, old_size)
-    @make_line(start, end, text_size, had_rover)
+    @make_line(start, end, text_size, was_at_front)
     @unindex_line(block, end)
     @index_line(start)
     return start
@@ -231,17 +233,17 @@ fn LineHeap.reshape(edit self, block: Int, old_size: Size, text_size: Size) -> I
 fn LineHeap.release(edit self, block: Int) {
   start = @free_from(block)
   end = @free_until(block)
-  had_rover = @dequeue_neighbors(block, start, end)
-  @make_free(start, end, had_rover)
+  was_at_front = @dequeue_neighbors(block, start, end)
+  @make_free(start, end, was_at_front)
   @unindex_line(block, end)
 }
 
 // Puts a line's tags at the start of a run of space that's not in the queue, and frees what's left
 // if that's enough for a block. What's left isn't merged, so no free block may follow it.
-fn LineHeap.make_line(edit self, start: Int, end: Int, text_size: Size, has_rover: Bool) {
+fn LineHeap.make_line(edit self, start: Int, end: Int, text_size: Size, at_front: Bool) {
   var line_end = start + block_size_for(text_size)
   if end - line_end >= min_block_size {
-    @make_free(line_end, end, has_rover)
+    @make_free(line_end, end, at_front)
   } else {
     line_end = end
   }
@@ -258,10 +260,9 @@ inline fn LineHeap.tag_line(edit self, block: Int, block_size: BlockSize, text_s
   @set_tags(block, Tag.used(block_size, is_padded))
 }
 
-fn LineHeap.make_free(edit self, start: Int, end: Int, has_rover: Bool) {
+fn LineHeap.make_free(edit self, start: Int, end: Int, at_front: Bool) {
   @set_tags(start, Tag.free(end - start))
-  @add_to(free_bytes_at, end - start)
-  @enqueue(start, has_rover)
+  @enqueue(start, end - start, at_front)
 }
 
 // Where the free space just before a line starts, or the line's own start if there's none. Every
@@ -278,11 +279,11 @@ fn LineHeap.free_until(self, block: Int) -> Int {
 }
 
 // Takes those of a line's neighbors that lie within start..end out of the queue, and returns
-// whether the rover was on one.
+// whether one was at its front.
 fn LineHeap.dequeue_neighbors(edit self, block: Int, start: Int, end: Int) -> Bool {
   after = block + @tag(block).size()
-  was_before = start < block and @dequeue(start)
-  was_after = after < end and @dequeue(after)
+  was_before = start < block and @dequeue(start, block - start)
+  was_after = after < end and @dequeue(after, end - after)
   was_before or was_after
 }
 

@@ -397,11 +397,18 @@ fn Pair.inspect(self) {
 
   queue = @model.queue
   expect gaps == queue.sorted_by(gap => gap.start)
-  expect bytes.load_le16(2) == (queue.first()?.start else 0)
-  for i, gap in queue {
-    next = queue[(i + 1) % queue.size]
-    expect bytes.load_le16(gap.start + 2) == next.start
-    expect bytes.load_le16(next.start + 4) == gap.start
+  inspect_ring(bytes, 2, queue)
+  large_size = Int(bytes.load_le16(10))
+  inspect_ring(bytes, 6, queue.filter(gap => gap.end - gap.start >= large_size))
+}
+
+// The links at this place in each block lead from the heap's own through these gaps, and back.
+fn inspect_ring(bytes: [u8], links_at: Int, gaps: [Span]) {
+  ring = [0].list() + gaps.map(gap => gap.start)
+  for i, block in ring {
+    next = ring[(i + 1) % ring.size]
+    expect bytes.load_le16(block + links_at) == next
+    expect bytes.load_le16(next + links_at + 2) == block
   }
 }
 
@@ -415,6 +422,24 @@ test "it agrees with the plain heap" (steps: Steps) {
   }
 
   expect pair.heap.accepted_offsets() == pair.model.lines.map(line => line.span.start)
+}
+
+test "it agrees with the plain heap whichever blocks count as large" (
+  steps: Steps,
+  holes: [u8; 48],
+) {
+  var pair = Pair {}, rng = random.new(1)
+  for size in holes {
+    pair.apply(:add(:short(size)), edit rng)
+    pair.apply(:add(:short(0)), edit rng)
+  }
+
+  for i in 0..holes.size { pair.apply(:free(u16(i)), edit rng) }
+  for step in steps {
+    pair.heap.choose_large_blocks()
+    pair.apply(step, edit rng)
+    pair.inspect()
+  }
 }
 
 fn random_step(edit rng: random.Rng) -> Step {

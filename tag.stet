@@ -1,7 +1,7 @@
 // The shape of a block, and the two-byte tag that it has at each end.
 //
 //     a line:        | tag | text ...        | padding | tag |
-//     a free block:  | tag | next | previous | ...     | tag |
+//     a free block:  | tag | links ...                 | tag |
 //
 // Sizes are multiples of four, which leaves a tag's two low bits for the block's state.
 
