@@ -32,7 +32,7 @@ const max_large_size = 512
 
 // Sends blocks to the back until one that's large enough is at the front. If there's none, nothing
 // changes.
-inline fn LineHeap.search(edit self, block_size: Int) -> Int? {
+inline fn LineHeap.search(edit self, block_size: Int) -> Start? {
   is_large = block_size >= @word(large_size_at)
   queue: Queue = if is_large { large_blocks } else { all_blocks }
   var block = @next(queue, head)
@@ -60,15 +60,13 @@ fn LineHeap.largest_free(self) -> Int? {
 }
 
 // Adds a free block at the front, or else at the back.
-inline fn LineHeap.enqueue(edit self, block: Int, size: Int, at_front: Bool) {
-  @add_to(free_bytes_at, size)
+inline fn LineHeap.enqueue(edit self, block: Start, size: Int, at_front: Bool) {
   @link(all_blocks, block, at_front)
   if size >= @word(large_size_at) { @link(large_blocks, block, at_front) }
 }
 
 // Takes a free block out, and returns whether it was at the front.
-inline fn LineHeap.dequeue(edit self, block: Int, size: Int) -> Bool {
-  @add_to(free_bytes_at, -size)
+inline fn LineHeap.dequeue(edit self, block: Start, size: Int) -> Bool {
   if size >= @word(large_size_at) { _ = @unlink(large_blocks, block) }
   @unlink(all_blocks, block)
 }
@@ -100,29 +98,29 @@ fn LineHeap.choose_large_blocks(edit self) {
 }
 
 // Moves the head to just before a block, which puts that block at the front.
-inline fn LineHeap.turn_to(edit self, queue: Queue, block: Int) {
+inline fn LineHeap.turn_to(edit self, queue: Queue, block: Start) {
   _ = @unlink(queue, head)
   @join(queue, @previous(queue, block), head)
   @join(queue, head, block)
 }
 
-inline fn LineHeap.link(edit self, queue: Queue, block: Int, at_front: Bool) {
+inline fn LineHeap.link(edit self, queue: Queue, block: Start, at_front: Bool) {
   (front, back) = (@next(queue, head), @previous(queue, head))
   @join(queue, if at_front { head } else { back }, block)
   @join(queue, block, if at_front { front } else { head })
 }
 
-inline fn LineHeap.unlink(edit self, queue: Queue, block: Int) -> Bool {
+inline fn LineHeap.unlink(edit self, queue: Queue, block: Start) -> Bool {
   previous = @previous(queue, block)
   @join(queue, previous, @next(queue, block))
   previous == head
 }
 
-inline fn LineHeap.join(edit self, queue: Queue, first: Int, second: Int) {
+inline fn LineHeap.join(edit self, queue: Queue, first: Start, second: Start) {
   @set_word(first + queue, second)
   @set_word(second + queue + 2, first)
 }
 
-inline fn LineHeap.next(self, queue: Queue, block: Int) -> Int { @word(block + queue) }
+inline fn LineHeap.next(self, queue: Queue, block: Start) -> Start { @word(block + queue) }
 
-inline fn LineHeap.previous(self, queue: Queue, block: Int) -> Int { @word(block + queue + 2) }
+inline fn LineHeap.previous(self, queue: Queue, block: Start) -> Start { @word(block + queue + 2) }

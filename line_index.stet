@@ -31,7 +31,7 @@ pub fn LineHeap.has(self, line: Offset) -> Bool {
 }
 
 // Returns the size of a line's text. Every offset from a caller comes through here.
-inline fn LineHeap.checked_size(self, line: Offset) -> Size {
+inline fn LineHeap.checked_size(self, line: Offset) -> TextSize {
   // The high halves cancel only if this is the latest line.
   size = @bytes.load_le32(latest_at) ^ (u32(line) << 16)
   if size <= max_line_size { Int(size) } else { @look_up_size(line) }
@@ -39,7 +39,7 @@ inline fn LineHeap.checked_size(self, line: Offset) -> Size {
 
 // As a `require`, this test would be a loop that no caller could prove away, and each of them would
 // get a warning.
-fn LineHeap.look_up_size(self, line: Offset) -> Size {
+fn LineHeap.look_up_size(self, line: Offset) -> TextSize {
   hint.no_inline()
   if not @has(line) {
     panic("no line starts at this offset: it may have been freed or moved")
@@ -48,20 +48,20 @@ fn LineHeap.look_up_size(self, line: Offset) -> Size {
   @text_size(Int(line))
 }
 
-fn LineHeap.set_latest(edit self, block: Int, text_size: Size) {
-  @bytes.store_le32(latest_at, u32((block << 16) + text_size))
+fn LineHeap.set_latest(edit self, block: Start, text_size: u16) {
+  @bytes.store_le32(latest_at, (u32(block) << 16) | u32(text_size))
 }
 
 // No line is this long, so no offset matches.
-fn LineHeap.forget_latest(edit self) { @set_latest(0, max_line_size + 1) }
+fn LineHeap.forget_latest(edit self) { @set_latest(0, u16(max_line_size + 1)) }
 
-fn LineHeap.index_line(edit self, block: Int) {
+fn LineHeap.index_line(edit self, block: Start) {
   entry = index_entry(block)
   @bytes[entry] = min(@bytes[entry], place_in_page(block))
 }
 
 // next_line is where the line after this one starts, or the end of the array.
-fn LineHeap.unindex_line(edit self, block: Int, next_line: Int) {
+fn LineHeap.unindex_line(edit self, block: Start, next_line: End) {
   entry = index_entry(block)
   if @bytes[entry] == place_in_page(block) {
     @bytes[entry] = if next_line < capacity and index_entry(next_line) == entry {
@@ -72,6 +72,6 @@ fn LineHeap.unindex_line(edit self, block: Int, next_line: Int) {
   }
 }
 
-fn index_entry(block: Int) -> Int { index_at + block / page_size }
+fn index_entry(block: End) -> Int { index_at + block / page_size }
 
-fn place_in_page(block: Int) -> u8 { u8(block % page_size / alignment) }
+fn place_in_page(block: End) -> u8 { u8(block % page_size / alignment) }

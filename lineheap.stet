@@ -27,6 +27,11 @@ const own_block_size = 264
 // The longest line that fits, in a heap that holds nothing else.
 pub const max_line_size: Int = capacity - own_block_size - 2 * tag_size
 
+// These ranges spare the sums and indexes inside the heap most of their checks.
+type Start = Int where 0 <= it <= capacity - min_block_size
+type End = Int where 0 <= it <= capacity
+type TextSize = Int where 0 <= it <= max_line_size
+
 // Where a line's block starts in the array. It has its own type so that it can't be mixed up with a
 // line number or a column.
 pub type Offset = distinct u16
@@ -50,11 +55,12 @@ pub data Usage { lines: Int, text_bytes: Int, free_bytes: Int, longest_fit: Int?
 
 pub fn LineHeap.new() -> LineHeap {
   var heap = LineHeap { bytes: [0; capacity] }
-  heap.set_tags(0, Tag.used(own_block_size, false))
+  heap.set_tags(0, own_block_size, Tag.used(own_block_size, false))
   heap.bytes[index_at..index_at + page_count].fill(no_line)
   heap.forget_latest()
   heap.choose_large_blocks()
   heap.make_free(own_block_size, capacity, true)
+  heap.add_to(free_bytes_at, capacity - own_block_size)
   heap
 }
 
@@ -163,62 +169,75 @@ pub fn LineHeap.usage(self) -> Usage {
 }
 
 // Makes a line, whose text is left for the caller to write.
-fn LineHeap.new_line(edit self, text_size: Size) -> Int? {
+inline fn LineHeap.new_line(edit self, text_size: Size) -> Start? {
+  if text_size > max_line_size { return none }
+
   block = try @place(text_size)
   @add_to(line_count_at, 1)
   @add_to(text_bytes_at, text_size)
-  @set_latest(block, text_size)
+  @set_latest(block, u16(text_size))
   block
 }
 
 // Searches for a free block, and puts a line's tags at its start.
-fn LineHeap.place(edit self, text_size: Size) -> Int? {
+fn LineHeap.place(edit self, text_size: TextSize) -> Start? {
   block = try @search(block_size_for(text_size))
-  end = block + @tag(block).size()
-  _ = @dequeue(block, end - block)
-  @make_line(block, end, text_size, true)
+  size = @tag(block).size()
+  _ = @dequeue(block, size)
+  @add_to(free_bytes_at, -@make_line(block, block + size, text_size, true))
   @index_line(block)
   block
 }
 
 // Gives a line a new size, and returns where it now is. Any new bytes are left for the caller to
 // write.
-inline fn LineHeap.refit(edit self, block: Int, old_size: Size, text_size: Size) -> Int? {
+inline fn LineHeap.refit(edit self, block: Start, old_size: TextSize, text_size: Size) -> Start? {
   tested claim if result is none { @bytes == old @bytes }
 
+  if text_size > max_line_size { return none }
+
   // Most keystrokes only change the padding.
-  var start = block
+  var start: Start = block
   block_size = @tag(block).size()
-  if block_size == block_size_for(text_size) {
+  if 0 <= block_size - 2 * tag_size - text_size < alignment {
     @tag_line(block, block_size, text_size)
-  } else {
-    start = try @reshape(block, old_size, text_size)
+  } else if not @resize_in_place(block, text_size) {
+    start = try @relocate(block, old_size, text_size)
   }
 
   @add_to(text_bytes_at, text_size - old_size)
-  @set_latest(start, text_size)
+  @set_latest(start, u16(text_size))
   start
 }
 
-// The part of `refit` for a line whose block is too large or too small.
-fn LineHeap.reshape(edit self, block: Int, old_size: Size, text_size: Size) -> Int? {
-  tested claim if result is none { @bytes == old @bytes }
+// Moves the boundary between a line and any free space after it. Returns false if there's too
+// little.
+fn LineHeap.resize_in_place(edit self, block: Start, text_size: TextSize) -> Bool {
+  tested claim result or @bytes == old @bytes
 
+  size = @tag(block).size()
   needed = block_size_for(text_size)
-  end = @free_until(block)
-  if block + needed <= end {
-    was_at_front = @dequeue_neighbors(block, block, end)
-    @make_line(block, end, text_size, was_at_front)
-    return block
-  }
+  after = if needed == size { 0 } else { @free_size_after(block + size) }
+  if needed > size + after { return false }
+
+  was_at_front = after > 0 and @dequeue(block + size, after)
+  @add_to(free_bytes_at, size - @make_line(block, block + size + after, text_size, was_at_front))
+  true
+}
+
+// Moves a line that can't grow where it is, and returns where it now is.
+fn LineHeap.relocate(edit self, block: Start, old_size: TextSize, text_size: TextSize) -> Start? {
+  tested claim if result is none { @bytes == old @bytes }
 
   // Sliding back needs no search, and works even if no free block could hold the line by itself.
   // The text may land on the links of the block before it, so that leaves the queue first.
-  start = @free_from(block)
-  if start + needed <= end {
-    was_at_front = @dequeue_neighbors(block, start, end)
+  size = @tag(block).size()
+  start: Start = block - @free_size_before(block)
+  end: End = block + size + @free_size_after(block + size)
+  if start + block_size_for(text_size) <= end {
+    was_at_front = @dequeue_neighbors(start, block, block + size, end)
     @bytes.copy_items(block + tag_size, start + tag_size, old_size)
-    @make_line(start, end, text_size, was_at_front)
+    @add_to(free_bytes_at, size - @make_line(start, end, text_size, was_at_front))
     @unindex_line(block, end)
     @index_line(start)
     return start
@@ -230,79 +249,89 @@ fn LineHeap.reshape(edit self, block: Int, old_size: Size, text_size: Size) -> I
   moved
 }
 
-fn LineHeap.release(edit self, block: Int) {
-  start = @free_from(block)
-  end = @free_until(block)
-  was_at_front = @dequeue_neighbors(block, start, end)
-  @make_free(start, end, was_at_front)
+fn LineHeap.release(edit self, block: Start) {
+  size = @tag(block).size()
+  start: Start = block - @free_size_before(block)
+  end: End = block + size + @free_size_after(block + size)
+  @make_free(start, end, @dequeue_neighbors(start, block, block + size, end))
+  @add_to(free_bytes_at, size)
   @unindex_line(block, end)
 }
 
 // Puts a line's tags at the start of a run of space that's not in the queue, and frees what's left
-// if that's enough for a block. What's left isn't merged, so no free block may follow it.
-fn LineHeap.make_line(edit self, start: Int, end: Int, text_size: Size, at_front: Bool) {
-  var line_end = start + block_size_for(text_size)
-  if end - line_end >= min_block_size {
-    @make_free(line_end, end, at_front)
+// if that's enough for a block. What's left isn't merged, so no free block may follow it. Returns
+// the size of the line's block.
+inline fn LineHeap.make_line(
+  edit self,
+  start: Start,
+  end: End,
+  text_size: TextSize,
+  at_front: Bool,
+) -> Int {
+  var size = block_size_for(text_size)
+  if end - start - size >= min_block_size {
+    @make_free(start + size, end, at_front)
   } else {
-    line_end = end
+    size = end - start
   }
 
-  @tag_line(start, line_end - start, text_size)
+  @tag_line(start, size, text_size)
+  size
 }
 
-inline fn LineHeap.tag_line(edit self, block: Int, block_size: BlockSize, text_size: Size) {
+inline fn LineHeap.tag_line(edit self, block: Start, block_size: BlockSize, text_size: TextSize) {
   padding = block_size - 2 * tag_size - text_size
   is_padded = padding > 0
 
   // With no padding, the count goes where the tag is about to, which saves a branch.
   @bytes[block + block_size - tag_size - Int(is_padded)] = u8(padding)
-  @set_tags(block, Tag.used(block_size, is_padded))
+  @set_tags(block, block_size, Tag.used(block_size, is_padded))
 }
 
-fn LineHeap.make_free(edit self, start: Int, end: Int, at_front: Bool) {
-  @set_tags(start, Tag.free(end - start))
+inline fn LineHeap.make_free(edit self, start: Start, end: End, at_front: Bool) {
+  @set_tags(start, end - start, Tag.free(end - start))
   @enqueue(start, end - start, at_front)
 }
 
-// Where the free space just before a line starts, or the line's own start if there's none. Every
-// line has some block before it, since the heap's own comes first.
-fn LineHeap.free_from(self, block: Int) -> Int {
-  before = @tag(block - tag_size)
-  if before.is_free() { block - before.size() } else { block }
+// Every line has some block before it, since the heap's own comes first.
+inline fn LineHeap.free_size_before(self, block: Start) -> Int {
+  @tag(block - tag_size).free_size()
 }
 
-// Where the free space just after a line ends, or the line's own end if there's none.
-fn LineHeap.free_until(self, block: Int) -> Int {
-  end = block + @tag(block).size()
-  if end < capacity and @tag(end).is_free() { end + @tag(end).size() } else { end }
+inline fn LineHeap.free_size_after(self, end: End) -> Int {
+  if end == capacity { 0 } else { @tag(end).free_size() }
 }
 
-// Takes those of a line's neighbors that lie within start..end out of the queue, and returns
-// whether one was at its front.
-fn LineHeap.dequeue_neighbors(edit self, block: Int, start: Int, end: Int) -> Bool {
-  after = block + @tag(block).size()
+// Takes the free blocks at start..block and block_end..end out of the queue, where they aren't
+// empty, and returns whether one was at its front.
+inline fn LineHeap.dequeue_neighbors(
+  edit self,
+  start: Start,
+  block: Start,
+  block_end: End,
+  end: End,
+) -> Bool {
   was_before = start < block and @dequeue(start, block - start)
-  was_after = after < end and @dequeue(after, end - after)
-  was_before or was_after
+  was_after = block_end < end and @dequeue(block_end, end - block_end)
+  was_before | was_after
 }
 
-fn LineHeap.text_size(self, block: Int) -> Int {
+inline fn LineHeap.text_size(self, block: Start) -> TextSize {
   found = @tag(block)
   padding = Int(@bytes[block + found.size() - tag_size - 1]) * Int(found.is_padded())
   found.size() - 2 * tag_size - padding
 }
 
-fn LineHeap.tag(self, at: Int) -> Tag { Tag.from_bits(@bytes.load_le16(at)) }
+inline fn LineHeap.tag(self, at: Int) -> Tag { Tag.from_bits(@bytes.load_le16(at)) }
 
-fn LineHeap.set_tags(edit self, block: Int, both: Tag) {
+inline fn LineHeap.set_tags(edit self, block: Start, size: BlockSize, both: Tag) {
   @bytes.store_le16(block, both.bits)
-  @bytes.store_le16(block + both.size() - tag_size, both.bits)
+  @bytes.store_le16(block + size - tag_size, both.bits)
 }
 
 // The links and totals are two bytes each.
-fn LineHeap.word(self, at: Int) -> Int { Int(@bytes.load_le16(at)) }
+inline fn LineHeap.word(self, at: Int) -> Int { Int(@bytes.load_le16(at)) }
 
-fn LineHeap.set_word(edit self, at: Int, value: Int) { @bytes.store_le16(at, u16(value)) }
+inline fn LineHeap.set_word(edit self, at: Int, value: Int) { @bytes.store_le16(at, u16(value)) }
 
-fn LineHeap.add_to(edit self, at: Int, change: Int) { @set_word(at, @word(at) + change) }
+inline fn LineHeap.add_to(edit self, at: Int, change: Int) { @set_word(at, @word(at) + change) }

@@ -32,13 +32,18 @@ pub fn Tag.free(size: BlockSize) -> Tag {
 pub fn Tag.used(size: BlockSize, is_padded: Bool) -> Tag {
   claim result.size() == size and not result.is_free() and result.is_padded() == is_padded
 
-  Tag { bits: u16(size) | used_bit | (if is_padded { padded_bit } else { 0 }) }
+  Tag { bits: u16(size) | used_bit | (u16(Int(is_padded)) * padded_bit) }
 }
 
 // The size of the whole block, including both tags.
 pub fn Tag.size(self) -> Int { Int(@bits & ~(used_bit | padded_bit)) }
 
 pub fn Tag.is_free(self) -> Bool { (@bits & used_bit) == 0 }
+
+// The block's size if it's free, or else 0.
+pub fn Tag.free_size(self) -> Int {
+  if @is_free() { @size() } else { 0 }
+}
 
 pub fn Tag.is_padded(self) -> Bool { (@bits & padded_bit) != 0 }
 
@@ -47,5 +52,5 @@ pub fn block_size_for(text_size: Size) -> Int {
   claim result >= text_size + 4 and result >= 8 and result % 4 == 0
   claim result <= max(text_size + 7, 8)
 
-  max((text_size + 2 * tag_size).round_up(alignment), min_block_size)
+  max((text_size + 2 * tag_size + alignment - 1) & ~(alignment - 1), min_block_size)
 }
