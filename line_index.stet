@@ -19,15 +19,26 @@ const page_count = (capacity + page_size - 1) / page_size
 // bytes.
 const no_line: u8 = 255
 
-// Whether a line starts at this offset. That's never so of offset 0.
-pub fn LineHeap.has(self, line: Offset) -> Bool {
-  block = Int(line)
-  first = @bytes[index_entry(block)]
-  if first == no_line { return false }
+// Few pages have more blocks than this before their last line.
+const usual_steps = 6
 
-  var at = block - block % page_size + Int(first) * alignment
+// Whether a line starts at this offset. That's never so of offset 0.
+pub inline fn LineHeap.has(self, line: Offset) -> Bool {
+  block = Int(line)
+  first = block - block % page_size + Int(@bytes[index_entry(block)]) * alignment
+  if first > block or block > capacity - min_block_size { return false }
+
+  // The processor can't guess how long a walk is, and a wrong guess costs more than a few spare
+  // steps. So these have no branch, and stay put once they've arrived.
+  var near: Start = first
+  for _ in 0..usual_steps {
+    next = near + @tag(near).size()
+    near = if next <= block { next } else { near }
+  }
+
+  var at: Int = near
   while at < block { at += @tag(at).size() }
-  at == block and not @tag(at).is_free()
+  at == block and not @tag(block).is_free()
 }
 
 // Returns the size of a line's text. Every offset from a caller comes through here.

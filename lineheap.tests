@@ -235,6 +235,12 @@ test "text that looks like a block isn't taken for a line" {
   expect heap.accepted_offsets() == [Int(line)]
 }
 
+test "in a heap of the smallest blocks, every line is found and nothing else is" {
+  var heap = LineHeap.new(), lines = List<Int>()
+  for _ in 0..room / 8 { lines.push(Int(heap.add([9, 0, 9, 0]))) }
+  expect heap.accepted_offsets() == lines
+}
+
 test "the heap's own fields end before its index starts" { expect latest_at + 4 <= index_at }
 
 type Call = text | resize | splice | free
