@@ -70,7 +70,7 @@ pub fn LineHeap.add(edit self, text: [u8]) -> Offset fails NoRoom {
   claim never allocates
 
   block = @new_line(text.size) else fail NoRoom { size: text.size }
-  @bytes[block + tag_size..block + tag_size + text.size].copy_from(text)
+  @text_at(block, text.size).copy_from(text)
   Offset(u16(block))
 }
 
@@ -80,14 +80,13 @@ pub fn LineHeap.allocate(edit self, size: Size) -> Offset fails NoRoom {
   claim never allocates
 
   block = @new_line(size) else fail NoRoom { size }
-  @bytes[block + tag_size..block + tag_size + size].fill(0)
+  @text_at(block, size).fill(0)
   Offset(u16(block))
 }
 
 // Returns a line's bytes, and not a copy. If the heap can be edited, then so can they.
 pub inline fn LineHeap.text(self, line: Offset) -> edit [u8] {
-  start = Int(line) + tag_size
-  @bytes[start..start + @checked_size(line)]
+  @text_at(Int(line), @checked_size(line))
 }
 
 // Cuts a line short, or lengthens it with zeros. If it has to move, `line` is set to its new
@@ -99,9 +98,7 @@ pub fn LineHeap.resize(edit self, edit line: Offset, size: Size) fails NoRoom {
   old_block = Int(line)
   old_size = @checked_size(line)
   block = @refit(old_block, old_size, size) else fail NoRoom { size }
-  if size > old_size {
-    @bytes[block + tag_size + old_size..block + tag_size + size].fill(0)
-  }
+  if size > old_size { @text_at(block, size)[old_size..].fill(0) }
 
   line = Offset(u16(block))
 }
@@ -123,13 +120,13 @@ pub inline fn LineHeap.splice(edit self, edit line: Offset, from: Int, to: Int, 
 
   // The tail has to move while the line is at its longer size. Only growth can be refused.
   if tail_to < to {
-    @bytes[old_block + tag_size..].copy_items(to, tail_to, tail_size)
+    @text_at(old_block, old_size).copy_items(to, tail_to, tail_size)
   }
 
   block = @refit(old_block, old_size, size) else fail NoRoom { size }
-  start = block + tag_size
-  if tail_to > to { @bytes.copy_items(start + to, start + tail_to, tail_size) }
-  @bytes[start + from..start + tail_to].copy_from(text)
+  edit bytes = @text_at(block, size)
+  if tail_to > to { bytes.copy_items(to, tail_to, tail_size) }
+  bytes[from..tail_to].copy_from(text)
   line = Offset(u16(block))
 }
 
@@ -314,6 +311,10 @@ inline fn LineHeap.dequeue_neighbors(
   was_before = start < block and @dequeue(start, block - start)
   was_after = block_end < end and @dequeue(block_end, end - block_end)
   was_before | was_after
+}
+
+inline fn LineHeap.text_at(self, block: End, size: TextSize) -> edit [u8] {
+  @bytes[block + tag_size..block + tag_size + size]
 }
 
 inline fn LineHeap.text_size(self, block: Start) -> TextSize {
