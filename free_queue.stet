@@ -22,13 +22,18 @@ const head = 0
 // The smallest block that has room for both pairs of links.
 const min_large_size = min_block_size + links_size
 
-// One free block in this many is meant to be large. As the blocks change, the size that it takes is
-// chosen again, seldom enough that a walk of all of them costs little.
-const blocks_per_large = 16
-const searches_per_choice = 512
+// One free block in this many is meant to be large.
+const blocks_per_large = 24
 
-// There can only be 128 blocks of this size, so there's no need to tell larger ones apart.
+// There can't be many blocks of this size, so there's no need to tell larger ones apart.
 const max_large_size = 512
+
+// A large size that no block reaches, for when there are too few to be worth a second queue.
+const none_are_large = capacity - 1
+
+// As the blocks change, the large ones are chosen again. That takes two walks of the queue, so it
+// waits for this many searches, and two more for each block.
+const min_searches_per_choice = 256
 
 // Sends blocks to the back until one that's large enough is at the front. If there's none, nothing
 // changes.
@@ -80,21 +85,30 @@ fn LineHeap.choose_large_blocks(edit self) {
     block = @next(all_blocks, block)
   }
 
-  var large_size = max_large_size, wanted = counts.sum() / blocks_per_large
-  while large_size > min_large_size {
-    wanted -= counts[large_size / alignment]
-    if wanted < counts[large_size / alignment - 1] { break }
-    large_size -= alignment
-  }
-
+  large_size = large_size_for(counts)
   @set_word(large_size_at, large_size)
-  @set_word(searches_left_at, searches_per_choice)
+  @set_word(searches_left_at, min_searches_per_choice + 2 * counts.sum())
   @join(large_blocks, head, head)
   block = @next(all_blocks, head)
   while block != head {
     if @tag(block).size() >= large_size { @link(large_blocks, block, false) }
     block = @next(all_blocks, block)
   }
+}
+
+// Takes in smaller and smaller blocks, until there would be too many. counts[n] is how many free
+// blocks have n * alignment bytes.
+fn large_size_for(counts: [Int]) -> Int {
+  var wanted = counts.sum() / blocks_per_large, size = max_large_size
+  if wanted == 0 { return none_are_large }
+
+  while size > min_large_size {
+    wanted -= counts[size / alignment]
+    if wanted < counts[size / alignment - 1] { break }
+    size -= alignment
+  }
+
+  size
 }
 
 // Moves the head to just before a block, which puts that block at the front.

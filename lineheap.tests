@@ -432,7 +432,7 @@ test "it agrees with the plain heap" (steps: Steps) {
 
 test "it agrees with the plain heap whichever blocks count as large" (
   steps: Steps,
-  holes: [u8; 48],
+  holes: [u8; 96],
 ) {
   var pair = Pair {}, rng = random.new(1)
   for size in holes {
@@ -446,6 +446,20 @@ test "it agrees with the plain heap whichever blocks count as large" (
     pair.apply(step, edit rng)
     pair.inspect()
   }
+}
+
+test "the large blocks are the largest few, and each has room for its links" {
+  (holes, largest, large_size) =
+    each((23, 40, none_are_large), (24, 40, 12), (24, 8, 12), (48, 12, 12))
+  (full, lines) = packed(List.filled(2 * holes - 2, 8) + [largest, 8])
+  var heap = copy full
+  for i in 0..holes { heap.free(lines[2 * i]) }
+
+  heap.choose_large_blocks()
+  expect heap.word(large_size_at) == large_size
+  expect heap.usage().longest_fit == largest - 4
+  expect heap.allocate(largest - 3) fails NoRoom { .. }
+  expect heap.allocate(largest - 4) == lines[if largest == 8 { 0 } else { 2 * holes - 2 }]
 }
 
 fn random_step(edit rng: random.Rng) -> Step {
