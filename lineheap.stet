@@ -66,7 +66,7 @@ pub fn LineHeap.new() -> LineHeap {
 
 // Stores a copy of the text as a new line.
 pub fn LineHeap.add(edit self, text: [u8]) -> Offset fails NoRoom {
-  tested claim if fails { @bytes == old @bytes }
+  claim if fails { @bytes == old @bytes }
   claim never allocates
 
   block = @new_line(text.size) else fail NoRoom { size: text.size }
@@ -76,7 +76,7 @@ pub fn LineHeap.add(edit self, text: [u8]) -> Offset fails NoRoom {
 
 // Makes a new line of zeros.
 pub fn LineHeap.allocate(edit self, size: Size) -> Offset fails NoRoom {
-  tested claim if fails { @bytes == old @bytes }
+  claim if fails { @bytes == old @bytes }
   claim never allocates
 
   block = @new_line(size) else fail NoRoom { size }
@@ -92,7 +92,7 @@ pub inline fn LineHeap.text(self, line: Offset) -> edit [u8] {
 // Cuts a line short, or lengthens it with zeros. If it has to move, `line` is set to its new
 // offset.
 pub fn LineHeap.resize(edit self, edit line: Offset, size: Size) fails NoRoom {
-  tested claim if fails { @bytes == old @bytes and line == old line }
+  claim if fails { @bytes == old @bytes and line == old line }
   claim never allocates
 
   old_block = Int(line)
@@ -107,7 +107,7 @@ pub fn LineHeap.resize(edit self, edit line: Offset, size: Size) fails NoRoom {
 // line has to move, `line` is set to its new offset.
 pub inline fn LineHeap.splice(edit self, edit line: Offset, from: Int, to: Int, text: [u8])
     fails NoRoom {
-  tested claim if fails { @bytes == old @bytes and line == old line }
+  claim if fails { @bytes == old @bytes and line == old line }
   claim never allocates
 
   old_block = Int(line)
@@ -189,7 +189,7 @@ fn LineHeap.place(edit self, text_size: TextSize) -> Start? {
 // Gives a line a new size, and returns where it now is. Any new bytes are left for the caller to
 // write.
 inline fn LineHeap.refit(edit self, block: Start, old_size: TextSize, text_size: Size) -> Start? {
-  tested claim if result is none { @bytes == old @bytes }
+  claim if result is none { @bytes == old @bytes and text_size > old_size }
 
   if text_size > max_line_size { return none }
 
@@ -210,7 +210,7 @@ inline fn LineHeap.refit(edit self, block: Start, old_size: TextSize, text_size:
 // Moves the boundary between a line and any free space after it. Returns false if there's too
 // little.
 fn LineHeap.resize_in_place(edit self, block: Start, text_size: TextSize) -> Bool {
-  tested claim result or @bytes == old @bytes
+  claim result or @bytes == old @bytes
 
   size = @tag(block).size()
   needed = block_size_for(text_size)
@@ -224,7 +224,8 @@ fn LineHeap.resize_in_place(edit self, block: Start, text_size: TextSize) -> Boo
 
 // Moves a line that can't grow where it is, and returns where it now is.
 fn LineHeap.relocate(edit self, block: Start, old_size: TextSize, text_size: TextSize) -> Start? {
-  tested claim if result is none { @bytes == old @bytes }
+  require text_size > old_size  // All of the old text is copied.
+  claim if result is none { @bytes == old @bytes }
 
   // Sliding back needs no search, and works even if no free block could hold the line by itself.
   // The text may land on the links of the block before it, so that leaves the queue first.
