@@ -41,7 +41,17 @@ demo/main.stet is the start of an editor, and prints the blocks as its lines gro
 ## Space and time
 A line costs 4 bytes of tags, and its block is rounded up to a multiple of 4, and to at least 8. A remainder of 4 bytes is too small to split off, and stays with the line. The heap keeps 264 bytes for itself, so the longest line is `max_line_size`, 65,268 bytes.
 
-A million made-up edits took 0.05 s on a document of 500 lines, and 0.1 s on one of 800 lines that kept the heap full (test/million_edits.stet). A search looks only at free blocks, and a refusal looks at all of them.
+A heap takes 65,536 bytes, and only `blocks()` allocates any more.
+
+| A million edits | Time | Script |
+|-|-|-|
+| An editing session, with each edit read back, in a heap that's half to two-thirds full | 23 ms | test/sessions.stet |
+| The same in a heap that's so full that some are refused | 26 ms | test/sessions.stet |
+| Each to a line picked at random, in either kind of heap | 55 ms | test/million_edits.stet |
+
+To time a hundred sessions, run `stet build test/sessions.stet -o tmp/sessions && tmp/sessions 100`. test/odd_loads.stet times tiny heaps, thousands of scraps and the longest line.
+
+The line that was edited last is the quickest to reach. A search never looks at lines. A refusal and `usage()` usually look only at the largest few free blocks, and at worst at all of them.
 
 ## What's proved, and what's tested
 Proved:
