@@ -78,7 +78,6 @@ inline fn LineHeap.dequeue(edit self, block: Start, size: Int) -> Bool {
 
 // Sets the size from which a block is large, and makes their queue anew.
 fn LineHeap.choose_large_blocks(edit self) {
-  hint.no_inline()
   var counts = [0; max_large_size / alignment + 1], block = @next(all_blocks, head)
   while block != head {
     counts[min(@tag(block).size(), max_large_size) / alignment] += 1

@@ -9,8 +9,6 @@
 
 part of lineheap
 
-import hint
-
 // With smaller pages, the index would leave no room for the rest of the heap's own block.
 const page_size = 288
 const page_count = (capacity + page_size - 1) / page_size
@@ -51,7 +49,6 @@ inline fn LineHeap.checked_size(self, line: Offset) -> TextSize {
 // As a `require`, this test would be a loop that no caller could prove away, and each of them would
 // get a warning.
 fn LineHeap.look_up_size(self, line: Offset) -> TextSize {
-  hint.no_inline()
   if not @has(line) {
     panic("no line starts at this offset: it may have been freed or moved")
   }
