@@ -55,8 +55,8 @@ The line that was edited last is the quickest to reach. A search never looks at 
 
 ## What's proved, and what's tested
 Proved:
-- A refused request leaves every byte of the heap, and your offset, as they were.
-- Adding, allocating, resizing, splicing and freeing take no memory from the system's heap, in a native build.
+- A refused request leaves every byte of the heap, and your offset, as they were. For `splice`, that rests on a check at run time that a line only moves in order to grow.
+- Adding, allocating, resizing, splicing, freeing and `usage` take no memory from the system's heap, in a native build.
 - A tag gives back the size and state that it was made from, and the size worked out for a line's block has room for its text and both tags.
 
 Only tested, against a plain heap with no tags (plain.tests) that has to agree on every offset and refusal:
@@ -64,5 +64,8 @@ Only tested, against a plain heap with no tags (plain.tests) that has to agree o
 - Blocks cover the array with no gaps or overlaps, and no two free ones sit side by side.
 - A request is refused only if there's no room, a line moves only if it must, and searches resume where they stopped.
 - `has` accepts exactly the offsets of lines, even if their text looks like tags.
+- The usage figures are those of the blocks.
+
+The editing sessions are also tested to give the same offsets, refusals and usage figures as the heap did before it was tuned.
 
 Offsets, splice ranges and the heap's own array indexes are checked at run time.
