@@ -37,7 +37,7 @@ const min_searches_per_choice = 256
 
 // Sends blocks to the back until one that's large enough is at the front. If there's none, nothing
 // changes.
-inline fn LineHeap.search(edit self, block_size: Int) -> Start? {
+inline fn Arena.search(edit self, block_size: Int) -> Start? {
   is_large = block_size >= @word(large_size_at)
   queue: Queue = if is_large { large_blocks } else { all_blocks }
   var block = @next(queue, head)
@@ -53,7 +53,7 @@ inline fn LineHeap.search(edit self, block_size: Int) -> Start? {
 }
 
 // The size of the largest free block.
-fn LineHeap.largest_free(self) -> Int? {
+fn Arena.largest_free(self) -> Int? {
   queue: Queue = if @next(large_blocks, head) == head { all_blocks } else { large_blocks }
   var block = @next(queue, head), largest = 0
   while block != head {
@@ -65,19 +65,19 @@ fn LineHeap.largest_free(self) -> Int? {
 }
 
 // Adds a free block at the front, or else at the back.
-inline fn LineHeap.enqueue(edit self, block: Start, size: Int, at_front: Bool) {
+inline fn Arena.enqueue(edit self, block: Start, size: Int, at_front: Bool) {
   @link(all_blocks, block, at_front)
   if size >= @word(large_size_at) { @link(large_blocks, block, at_front) }
 }
 
 // Takes a free block out, and returns whether it was at the front.
-inline fn LineHeap.dequeue(edit self, block: Start, size: Int) -> Bool {
+inline fn Arena.dequeue(edit self, block: Start, size: Int) -> Bool {
   if size >= @word(large_size_at) { _ = @unlink(large_blocks, block) }
   @unlink(all_blocks, block)
 }
 
 // Sets the size from which a block is large, and makes their queue anew.
-fn LineHeap.choose_large_blocks(edit self) {
+fn Arena.choose_large_blocks(edit self) {
   var counts = [0; max_large_size / alignment + 1], block = @next(all_blocks, head)
   while block != head {
     counts[min(@tag(block).size(), max_large_size) / alignment] += 1
@@ -111,29 +111,29 @@ fn large_size_for(counts: [Int]) -> Int {
 }
 
 // Moves the head to just before a block, which puts that block at the front.
-inline fn LineHeap.turn_to(edit self, queue: Queue, block: Start) {
+inline fn Arena.turn_to(edit self, queue: Queue, block: Start) {
   _ = @unlink(queue, head)
   @join(queue, @previous(queue, block), head)
   @join(queue, head, block)
 }
 
-inline fn LineHeap.link(edit self, queue: Queue, block: Start, at_front: Bool) {
+inline fn Arena.link(edit self, queue: Queue, block: Start, at_front: Bool) {
   (front, back) = (@next(queue, head), @previous(queue, head))
   @join(queue, if at_front { head } else { back }, block)
   @join(queue, block, if at_front { front } else { head })
 }
 
-inline fn LineHeap.unlink(edit self, queue: Queue, block: Start) -> Bool {
+inline fn Arena.unlink(edit self, queue: Queue, block: Start) -> Bool {
   previous = @previous(queue, block)
   @join(queue, previous, @next(queue, block))
   previous == head
 }
 
-inline fn LineHeap.join(edit self, queue: Queue, first: Start, second: Start) {
+inline fn Arena.join(edit self, queue: Queue, first: Start, second: Start) {
   @set_word(first + queue, second)
   @set_word(second + queue + 2, first)
 }
 
-inline fn LineHeap.next(self, queue: Queue, block: Start) -> Start { @word(block + queue) }
+inline fn Arena.next(self, queue: Queue, block: Start) -> Start { @word(block + queue) }
 
-inline fn LineHeap.previous(self, queue: Queue, block: Start) -> Start { @word(block + queue + 2) }
+inline fn Arena.previous(self, queue: Queue, block: Start) -> Start { @word(block + queue + 2) }

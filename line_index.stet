@@ -20,8 +20,7 @@ const no_line: u8 = 255
 // Few pages have more blocks than this before their last line.
 const usual_steps = 6
 
-// Whether a line starts at this offset. That's never so of offset 0.
-pub inline fn LineHeap.has(self, line: Offset) -> Bool {
+inline fn Arena.has(self, line: Offset) -> Bool {
   block = Int(line)
   first = block - block % page_size + Int(@bytes[index_entry(block)]) * alignment
   if first > block or block > capacity - min_block_size { return false }
@@ -40,7 +39,7 @@ pub inline fn LineHeap.has(self, line: Offset) -> Bool {
 }
 
 // Returns the size of a line's text. Every offset from a caller comes through here.
-inline fn LineHeap.checked_size(self, line: Offset) -> TextSize {
+inline fn Arena.checked_size(self, line: Offset) -> TextSize {
   // The high halves cancel only if this is the latest line.
   size = @bytes.load_le32(latest_at) ^ (u32(line) << 16)
   if size <= max_line_size { Int(size) } else { @look_up_size(line) }
@@ -48,7 +47,7 @@ inline fn LineHeap.checked_size(self, line: Offset) -> TextSize {
 
 // As a `require`, this test would be a loop that no caller could prove away, and each of them would
 // get a warning.
-fn LineHeap.look_up_size(self, line: Offset) -> TextSize {
+fn Arena.look_up_size(self, line: Offset) -> TextSize {
   if not @has(line) {
     panic("no line starts at this offset: it may have been freed or moved")
   }
@@ -56,20 +55,20 @@ fn LineHeap.look_up_size(self, line: Offset) -> TextSize {
   @text_size(Int(line))
 }
 
-fn LineHeap.set_latest(edit self, block: Start, text_size: u16) {
+fn Arena.set_latest(edit self, block: Start, text_size: u16) {
   @bytes.store_le32(latest_at, (u32(block) << 16) | u32(text_size))
 }
 
 // No line is this long, so no offset matches.
-fn LineHeap.forget_latest(edit self) { @set_latest(0, u16(max_line_size + 1)) }
+fn Arena.forget_latest(edit self) { @set_latest(0, u16(max_line_size + 1)) }
 
-fn LineHeap.index_line(edit self, block: Start) {
+fn Arena.index_line(edit self, block: Start) {
   entry = index_entry(block)
   @bytes[entry] = min(@bytes[entry], place_in_page(block))
 }
 
 // next_line is where the line after this one starts, or the end of the array.
-fn LineHeap.unindex_line(edit self, block: Start, next_line: End) {
+fn Arena.unindex_line(edit self, block: Start, next_line: End) {
   entry = index_entry(block)
   if @bytes[entry] == place_in_page(block) {
     @bytes[entry] = if next_line < capacity and index_entry(next_line) == entry {

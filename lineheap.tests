@@ -43,7 +43,7 @@ test "a line that's too long is refused" {
   var heap = LineHeap.new()
   size = each(max_line_size + 1, capacity, capacity + 8, 1 << 56)
   expect heap.allocate(size) fails NoRoom { .. }
-  expect heap.bytes == LineHeap.new().bytes
+  expect heap.arena.bytes == LineHeap.new().arena.bytes
 }
 
 test "a full heap refuses even an empty line" {
@@ -112,9 +112,9 @@ test "a request is refused if the free space is enough but in pieces" {
   var heap = copy full
   for i in [0, 2] { heap.free(lines[i]) }
 
-  before = heap.bytes
+  before = heap.arena.bytes
   expect heap.allocate(37) fails NoRoom { size: 37 }
-  expect heap.bytes == before
+  expect heap.arena.bytes == before
   expect heap.allocate(36) == lines[0]
 }
 
@@ -163,9 +163,9 @@ test "a line that can't grow is left as it was" {
   var heap = copy full, line = lines[1]
   for i in [0, 2] { heap.free(lines[i]) }
 
-  before = heap.bytes
+  before = heap.arena.bytes
   expect heap.resize(edit line, each(25, 1 << 56)) fails NoRoom { .. }
-  expect line == lines[1] and heap.bytes == before
+  expect line == lines[1] and heap.arena.bytes == before
 }
 
 test "one line can grow to fill the array, and shrink to nothing" {
@@ -195,7 +195,7 @@ test "in a full heap, a splice can delete but not insert" {
   (full, lines) = packed([12])
   var heap = copy full, line = lines[0]
   expect heap.splice(edit line, 1, 3, "XYZ") fails NoRoom { size: 9 }
-  expect line == lines[0] and heap.bytes == full.bytes
+  expect line == lines[0] and heap.arena.bytes == full.arena.bytes
   heap.splice(edit line, 1, 7, "X")
   expect heap.text(line) == "aXa".bytes
 }
@@ -231,7 +231,7 @@ fn LineHeap.accepted_offsets(self) -> List<Int> {
 test "text that looks like a block isn't taken for a line" {
   var heap = LineHeap.new()
   line = heap.add([0, 0, 9, 0, 'f', 'a', 'k', 'e', 9, 0])
-  expect heap.tag(Int(line) + 4) == Tag.used(8, false)
+  expect heap.arena.tag(Int(line) + 4) == Tag.used(8, false)
   expect heap.accepted_offsets() == [Int(line)]
 }
 
@@ -367,16 +367,16 @@ fn Pair.compare(edit self, expected: Int?, request: fn(edit LineHeap) -> Offset 
   if expected is some(offset) {
     expect Int(request(edit @heap)) == offset
   } else {
-    before = @heap.bytes
+    before = @heap.arena.bytes
     expect request(edit @heap) fails NoRoom { .. }
-    expect @heap.bytes == before
+    expect @heap.arena.bytes == before
     @refusals += 1
   }
 }
 
 // Reads the array by hand, so that a slip in the heap's own helpers can't hide itself.
 fn Pair.inspect(self) {
-  bytes = @heap.bytes[..]
+  bytes = @heap.arena.bytes[..]
   var lines = List<Span>(), gaps = List<Span>(), at = 0, follows_gap = false
   while at < 65_536 {
     bits = Int(bytes.load_le16(at))
@@ -442,7 +442,7 @@ test "it agrees with the plain heap whichever blocks count as large" (
 
   for i in 0..holes.size { pair.apply(:free(u16(i)), edit rng) }
   for step in steps {
-    pair.heap.choose_large_blocks()
+    pair.heap.arena.choose_large_blocks()
     pair.apply(step, edit rng)
     pair.inspect()
   }
@@ -455,8 +455,8 @@ test "the large blocks are the largest few, and each has room for its links" {
   var heap = copy full
   for i in 0..holes { heap.free(lines[2 * i]) }
 
-  heap.choose_large_blocks()
-  expect heap.word(large_size_at) == large_size
+  heap.arena.choose_large_blocks()
+  expect heap.arena.word(large_size_at) == large_size
   expect heap.usage().longest_fit == largest - 4
   expect heap.allocate(largest - 3) fails NoRoom { .. }
   expect heap.allocate(largest - 4) == lines[if largest == 8 { 0 } else { 2 * holes - 2 }]

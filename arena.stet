@@ -1,0 +1,207 @@
+// The array is a row of blocks, each with a tag at both ends (tag.stet). The first block is the
+// heap's own, and is never freed. It holds the rest of the bookkeeping:
+//
+//     | tag | queues (free_queue.stet) | totals | latest line, page index (line_index.stet) | tag |
+
+part of lineheap
+
+const large_size_at = large_blocks + links_size
+const searches_left_at = large_size_at + 2
+const line_count_at = searches_left_at + 2
+const text_bytes_at = line_count_at + 2
+const free_bytes_at = text_bytes_at + 2
+const latest_at = free_bytes_at + 2
+const index_at = own_block_size - tag_size - page_count
+
+// Callers can see this size, in their offsets and in the longest line.
+const own_block_size = 264
+
+// These ranges spare the sums and indexes inside the heap most of their checks.
+type Start = Int where 0 <= it <= capacity - min_block_size
+type End = Int where 0 <= it <= capacity
+type TextSize = Int where 0 <= it <= max_line_size
+
+// Unlike a LineHeap, an Arena may be partway through a change.
+type Arena { bytes: [u8; capacity] }
+
+fn Arena.new() -> Arena {
+  var arena = Arena { bytes: [0; capacity] }
+  arena.set_tags(0, own_block_size, Tag.used(own_block_size, false))
+  arena.bytes[index_at..index_at + page_count].fill(no_line)
+  arena.forget_latest()
+  arena.choose_large_blocks()
+  arena.make_free(own_block_size, capacity, true)
+  arena.add_to(free_bytes_at, capacity - own_block_size)
+  arena
+}
+
+// Makes a line, whose text is left for the caller to write.
+inline fn Arena.new_line(edit self, text_size: Size) -> Start? {
+  if text_size > max_line_size { return none }
+
+  block = try @place(text_size)
+  @add_to(line_count_at, 1)
+  @add_to(text_bytes_at, text_size)
+  @set_latest(block, u16(text_size))
+  block
+}
+
+// Searches for a free block, and puts a line's tags at its start.
+fn Arena.place(edit self, text_size: TextSize) -> Start? {
+  block = try @search(block_size_for(text_size))
+  size = @tag(block).size()
+  _ = @dequeue(block, size)
+  @add_to(free_bytes_at, -@make_line(block, block + size, text_size, true))
+  @index_line(block)
+  block
+}
+
+// Gives a line a new size, and returns where it now is. Any new bytes are left for the caller to
+// write.
+inline fn Arena.refit(edit self, block: Start, old_size: TextSize, text_size: Size) -> Start? {
+  claim if result is none { @bytes == old @bytes and text_size > old_size }
+
+  if text_size > max_line_size { return none }
+
+  // Most keystrokes only change the padding.
+  var start: Start = block
+  block_size = @tag(block).size()
+  if 0 <= block_size - 2 * tag_size - text_size < alignment {
+    @tag_line(block, block_size, text_size)
+  } else if not @resize_in_place(block, text_size) {
+    start = try @relocate(block, old_size, text_size)
+  }
+
+  @add_to(text_bytes_at, text_size - old_size)
+  @set_latest(start, u16(text_size))
+  start
+}
+
+// Moves the boundary between a line and any free space after it. Returns false if there's too
+// little.
+fn Arena.resize_in_place(edit self, block: Start, text_size: TextSize) -> Bool {
+  claim result or @bytes == old @bytes
+
+  size = @tag(block).size()
+  needed = block_size_for(text_size)
+  after = if needed == size { 0 } else { @free_size_after(block + size) }
+  if needed > size + after { return false }
+
+  was_at_front = after > 0 and @dequeue(block + size, after)
+  @add_to(free_bytes_at, size - @make_line(block, block + size + after, text_size, was_at_front))
+  true
+}
+
+// Moves a line that can't grow where it is, and returns where it now is.
+fn Arena.relocate(edit self, block: Start, old_size: TextSize, text_size: TextSize) -> Start? {
+  require text_size > old_size  // All of the old text is copied.
+  claim if result is none { @bytes == old @bytes }
+
+  // Sliding back needs no search, and works even if no free block could hold the line by itself.
+  // The text may land on the links of the block before it, so that leaves the queue first.
+  size = @tag(block).size()
+  start: Start = block - @free_size_before(block)
+  end: End = block + size + @free_size_after(block + size)
+  if start + block_size_for(text_size) <= end {
+    was_at_front = @dequeue_neighbors(start, block, block + size, end)
+    @bytes.copy_items(block + tag_size, start + tag_size, old_size)
+    @add_to(free_bytes_at, size - @make_line(start, end, text_size, was_at_front))
+    @unindex_line(block, end)
+    @index_line(start)
+    return start
+  }
+
+  moved = try @place(text_size)
+  @bytes.copy_items(block + tag_size, moved + tag_size, old_size)
+  @release(block)
+  moved
+}
+
+fn Arena.release(edit self, block: Start) {
+  size = @tag(block).size()
+  start: Start = block - @free_size_before(block)
+  end: End = block + size + @free_size_after(block + size)
+  @make_free(start, end, @dequeue_neighbors(start, block, block + size, end))
+  @add_to(free_bytes_at, size)
+  @unindex_line(block, end)
+}
+
+// Puts a line's tags at the start of a run of space that's not in the queue, and frees what's left
+// if that's enough for a block. What's left isn't merged, so no free block may follow it. Returns
+// the size of the line's block.
+inline fn Arena.make_line(
+  edit self,
+  start: Start,
+  end: End,
+  text_size: TextSize,
+  at_front: Bool,
+) -> Int {
+  var size = block_size_for(text_size)
+  if end - start - size >= min_block_size {
+    @make_free(start + size, end, at_front)
+  } else {
+    size = end - start
+  }
+
+  @tag_line(start, size, text_size)
+  size
+}
+
+inline fn Arena.tag_line(edit self, block: Start, block_size: BlockSize, text_size: TextSize) {
+  padding = block_size - 2 * tag_size - text_size
+  is_padded = padding > 0
+
+  // With no padding, the count goes where the tag is about to, which saves a branch.
+  @bytes[block + block_size - tag_size - Int(is_padded)] = u8(padding)
+  @set_tags(block, block_size, Tag.used(block_size, is_padded))
+}
+
+inline fn Arena.make_free(edit self, start: Start, end: End, at_front: Bool) {
+  @set_tags(start, end - start, Tag.free(end - start))
+  @enqueue(start, end - start, at_front)
+}
+
+// Every line has some block before it, since the heap's own comes first.
+inline fn Arena.free_size_before(self, block: Start) -> Int { @tag(block - tag_size).free_size() }
+
+inline fn Arena.free_size_after(self, end: End) -> Int {
+  if end == capacity { 0 } else { @tag(end).free_size() }
+}
+
+// Takes the free blocks at start..block and block_end..end out of the queue, where they aren't
+// empty, and returns whether one was at its front.
+inline fn Arena.dequeue_neighbors(
+  edit self,
+  start: Start,
+  block: Start,
+  block_end: End,
+  end: End,
+) -> Bool {
+  was_before = start < block and @dequeue(start, block - start)
+  was_after = block_end < end and @dequeue(block_end, end - block_end)
+  was_before | was_after
+}
+
+inline fn Arena.text_at(self, block: End, size: TextSize) -> edit [u8] {
+  @bytes[block + tag_size..block + tag_size + size]
+}
+
+inline fn Arena.text_size(self, block: Start) -> TextSize {
+  found = @tag(block)
+  padding = Int(@bytes[block + found.size() - tag_size - 1]) * Int(found.is_padded())
+  found.size() - 2 * tag_size - padding
+}
+
+inline fn Arena.tag(self, at: Int) -> Tag { Tag.from_bits(@bytes.load_le16(at)) }
+
+inline fn Arena.set_tags(edit self, block: Start, size: BlockSize, both: Tag) {
+  @bytes.store_le16(block, both.bits)
+  @bytes.store_le16(block + size - tag_size, both.bits)
+}
+
+// The links and totals are two bytes each.
+inline fn Arena.word(self, at: Int) -> Int { Int(@bytes.load_le16(at)) }
+
+inline fn Arena.set_word(edit self, at: Int, value: Int) { @bytes.store_le16(at, u16(value)) }
+
+inline fn Arena.add_to(edit self, at: Int, change: Int) { @set_word(at, @word(at) + change) }
