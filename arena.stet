@@ -22,10 +22,17 @@ type End = Int where 0 <= it <= capacity
 type TextSize = Int where 0 <= it <= max_line_size
 
 // Unlike a LineHeap, an Arena may be partway through a change.
-type Arena { bytes: [u8; capacity] }
+// The other two fields say what the bytes stand for. Only proofs read them, and they take no
+// memory.
+type Arena { bytes: [u8; capacity], layout: ProofOnly<Layout>, queues: ProofOnly<Queues> }
 
 fn Arena.new() -> Arena {
-  var arena = Arena { bytes: [0; capacity] }
+  var arena = Arena {
+    bytes: [0; capacity],
+    layout: proof_only(Layout.empty()),
+    queues: proof_only(Queues { all: Ring.empty(), large: Ring.empty() }),
+  }
+
   arena.set_tags(0, own_block_size, Tag.used(own_block_size, false))
   arena.bytes[index_at..index_at + page_count].fill(no_line)
   arena.forget_latest()
@@ -200,8 +207,16 @@ inline fn Arena.set_tags(edit self, block: Start, size: BlockSize, both: Tag) {
 }
 
 // The links and totals are two bytes each.
-inline fn Arena.word(self, at: Int) -> Int { Int(@bytes.load_le16(at)) }
+inline fn Arena.word(self, at: Int) -> Int {
+  claim result == word_at(@bytes, at)
 
-inline fn Arena.set_word(edit self, at: Int, value: Int) { @bytes.store_le16(at, u16(value)) }
+  Int(@bytes.load_le16(at))
+}
+
+inline fn Arena.set_word(edit self, at: Int, value: Int) {
+  claim word_at(@bytes, at) == value and differ_within(old @bytes, @bytes, at, at + 2)
+
+  @bytes.store_le16(at, u16(value))
+}
 
 inline fn Arena.add_to(edit self, at: Int, change: Int) { @set_word(at, @word(at) + change) }

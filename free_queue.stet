@@ -112,24 +112,84 @@ fn large_size_for(counts: [Int]) -> Int {
 
 // Moves the head to just before a block, which puts that block at the front.
 inline fn Arena.turn_to(edit self, queue: Queue, block: Start) {
-  _ = @unlink(queue, head)
+  spec ring = (old @queues).ring(queue)
+  proved require @is_intact(), ring.has(block)
+  claim @has_relinked(old self, queue, ring.turned_to(block))
+
+  spec before = self
+  proof {
+    follow_links(ring, @bytes, queue, head)
+    follow_links(ring, @bytes, queue, block)
+  }
+
+  @join(queue, @previous(queue, head), @next(queue, head))
   @join(queue, @previous(queue, block), head)
   @join(queue, head, block)
+  @queues = proof_only(@queues.with_ring(queue, ring.turned_to(block)))
+  proof {
+    turning(ring, before.bytes, @bytes, queue, block)
+    writing_links(before, @bytes, queue)
+  }
 }
 
 inline fn Arena.link(edit self, queue: Queue, block: Start, at_front: Bool) {
+  spec ring = (old @queues).ring(queue)
+  spec longer = ring.with_block(block, if at_front { 1 } else { ring.size + 1 })
+  proved require @is_intact(), @layout.can_link(queue, block), not ring.has(block)
+  claim @has_relinked(old self, queue, longer)
+
+  spec before = self
+  proof {
+    follow_links(ring, @bytes, queue, head)
+    look_at(@layout, block)
+  }
+
   (front, back) = (@next(queue, head), @previous(queue, head))
-  @join(queue, if at_front { head } else { back }, block)
-  @join(queue, block, if at_front { front } else { head })
+  previous = if at_front { head } else { back }
+  next = if at_front { front } else { head }
+  @join(queue, previous, block)
+  @join(queue, block, next)
+  @queues = proof_only(@queues.with_ring(queue, longer))
+  proof {
+    linking(ring, before.bytes, @bytes, queue, block, previous, next)
+    writing_links(before, @bytes, queue)
+  }
 }
 
 inline fn Arena.unlink(edit self, queue: Queue, block: Start) -> Bool {
+  spec ring = (old @queues).ring(queue)
+  proved require @is_intact(), ring.has(block)
+  claim @has_relinked(old self, queue, ring.without(block))
+  claim result == (ring.places[block] == 1)
+
+  spec before = self
+  proof follow_links(ring, @bytes, queue, block)
   previous = @previous(queue, block)
   @join(queue, previous, @next(queue, block))
+  @queues = proof_only(@queues.with_ring(queue, ring.without(block)))
+  proof {
+    unlinking(ring, before.bytes, @bytes, queue, block)
+    writing_links(before, @bytes, queue)
+  }
+
   previous == head
 }
 
 inline fn Arena.join(edit self, queue: Queue, first: Start, second: Start) {
+  proved require first % 4 == 0, second % 4 == 0
+  claim every block in 0..capacity {
+    if block % 4 == 0 {
+      next_in(@bytes, queue, block)
+          == (if block == first { second } else { next_in(old @bytes, queue, block) })
+        and previous_in(@bytes, queue, block)
+          == (if block == second { first } else { previous_in(old @bytes, queue, block) })
+    }
+  }
+
+  claim every at in 0..capacity {
+    @bytes[at] == (old @bytes)[at] or 0 <= at - first - queue < 2 or 2 <= at - second - queue < 4
+  }
+
   @set_word(first + queue, second)
   @set_word(second + queue + 2, first)
 }

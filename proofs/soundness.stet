@@ -1,0 +1,182 @@
+// What it means for the array to agree with the Layout and the Rings, and the writes that keep it
+// so. Each of these conditions includes the one before it:
+//
+// - Intact: the tags are those of the layout, and the links are those of the rings.
+// - Sound: the rings have just the gaps that they should. Some bytes may be in no block.
+// - Whole: every byte is in a block, and the page index and the free bytes' total are right.
+// - Valid: the other totals and the latest line are right too. This holds between calls.
+
+part of lineheap
+
+spec data Queues { all: Ring, large: Ring }
+
+spec fn Queues.ring(self, queue: Int) -> Ring {
+  if queue == all_blocks { @all } else { @large }
+}
+
+spec fn Queues.with_ring(self, queue: Int, ring: Ring) -> Queues {
+  if queue == all_blocks { Queues { ..self, all: ring } } else { Queues { ..self, large: ring } }
+}
+
+// Any two large blocks are in the same order in both queues.
+spec fn Queues.are_in_step(self) -> Bool {
+  every a in 0..capacity {
+    every b in 0..capacity {
+      if @large.has(a) and @large.has(b) {
+        (@large.places[a] < @large.places[b]) == (@all.places[a] < @all.places[b])
+      }
+    }
+  }
+}
+
+spec fn has_tags(bytes: [u8; capacity], block: Int, size: Int, state: Int) -> Bool {
+  word_at(bytes, block) == size + state and word_at(bytes, block + size - 2) == size + state
+}
+
+// If a line has padding, its last byte says how much.
+spec fn has_line_tags(bytes: [u8; capacity], block: Int, size: Int, text_size: Int) -> Bool {
+  padding = size - 4 - text_size
+  has_tags(bytes, block, size, if padding > 0 { 3 } else { 1 })
+    and (padding == 0 or (0 <= block + size - 3 < capacity and bytes[block + size - 3] == padding))
+}
+
+spec fn Layout.is_tagged_at(self, bytes: [u8; capacity], block: Int) -> Bool {
+  opaque
+
+  require 0 <= block < capacity
+
+  (@gaps[block] == 0 or has_tags(bytes, block, @gaps[block], 0))
+    and (@lines[block] == 0 or has_line_tags(bytes, block, @lines[block], @texts[block]))
+}
+
+spec fn Layout.is_tagged(self, bytes: [u8; capacity]) -> Bool {
+  opaque
+  has_tags(bytes, head, own_block_size, 1)
+    and every block in 0..capacity { @is_tagged_at(bytes, block) }
+}
+
+// Whether there's a gap here that has room for this queue's links.
+spec fn Layout.can_link(self, queue: Int, block: Int) -> Bool {
+  0 <= block < capacity and @gaps[block] >= queue + links_size + tag_size
+}
+
+spec fn Layout.has_ring(self, bytes: [u8; capacity], queue: Int, ring: Ring) -> Bool {
+  ring.is_linked(bytes, queue) and every block in 0..capacity {
+    if ring.has(block) { @can_link(queue, block) }
+  }
+}
+
+spec fn Arena.is_intact(self) -> Bool {
+  @layout.is_consistent()
+    and @layout.is_tagged(@bytes)
+    and @layout.has_ring(@bytes, all_blocks, @queues.all)
+    and @layout.has_ring(@bytes, large_blocks, @queues.large)
+}
+
+spec fn Arena.large_size(self) -> Int { word_at(@bytes, large_size_at) }
+
+spec fn Layout.is_queued(self, queues: Queues, large_size: Int) -> Bool {
+  opaque
+  large_size >= min_large_size
+    and queues.all.size == @gap_count()
+    and queues.are_in_step()
+    and (every block in 0..capacity { queues.all.has(block) == (@gaps[block] > 0) })
+    and (every block in 0..capacity { queues.large.has(block) == (@gaps[block] >= large_size) })
+}
+
+spec fn Arena.is_sound(self) -> Bool { @is_intact() and @layout.is_queued(@queues, @large_size()) }
+
+// Whether this byte is where the head or a gap has its links for this queue.
+spec fn Layout.is_link(self, queue: Int, at: Int) -> Bool {
+  require 0 <= at < capacity
+
+  owner = @owners[at]
+  owner + queue <= at < owner + queue + links_size and (owner == head or @can_link(queue, owner))
+}
+
+// Whether this byte is no part of a tag or a queue: it's one of the heap's own fields, or some
+// line's text, or in no block.
+spec fn Layout.is_spare(self, at: Int) -> Bool {
+  require 0 <= at < capacity
+
+  owner = @owners[at]
+  if at < own_block_size {
+    large_size_at <= at < own_block_size - tag_size
+  } else {
+    owner == 0 or (0 < owner < capacity and owner + 2 <= at < owner + 2 + @texts[owner])
+  }
+}
+
+// From this offset on, only bytes of this layout's gaps differ.
+spec fn Layout.differ_in_gaps(
+  self,
+  before: [u8; capacity],
+  after: [u8; capacity],
+  from: Int,
+) -> Bool {
+  every at in 0..capacity { at < from or @is_free(at) or after[at] == before[at] }
+}
+
+spec fn differ_within(before: [u8; capacity], after: [u8; capacity], from: Int, to: Int) -> Bool {
+  every at in 0..capacity { from <= at < to or after[at] == before[at] }
+}
+
+// One queue has become this ring, and nothing else has changed.
+spec fn Arena.has_relinked(self, before: Arena, queue: Int, ring: Ring) -> Bool {
+  @is_intact()
+    and identical(@queues, before.queues.with_ring(queue, ring))
+    and @layout.differ_in_gaps(before.bytes, @bytes, large_size_at)
+}
+
+// What's known of the block that starts here, and of the bytes at its ends.
+proof fn look_at(layout: Layout, block: Int) {
+  require layout.is_consistent(), 0 <= block < capacity, layout.size(block) > 0
+  claim is_block(block, block + layout.size(block))
+  claim if layout.lines[block] == 0 {
+    layout.texts[block] == 0
+  } else {
+    layout.gaps[block] == 0 and suits(layout.lines[block], layout.texts[block])
+  }
+
+  claim every at in 0..capacity {
+    (layout.owners[at] == block) == (block <= at < block + layout.size(block))
+  }
+}
+
+proof fn writing_spare_bytes(before: Arena, after: [u8; capacity]) {
+  require before.is_intact()
+  require every at in 0..capacity { after[at] == before.bytes[at] or before.layout.is_spare(at) }
+  claim before.layout.is_tagged(after)
+  claim before.queues.all.is_linked(after, all_blocks)
+  claim before.queues.large.is_linked(after, large_blocks)
+
+  layout = before.layout
+  prove every block in 0..capacity { layout.is_tagged_at(after, block) } by {
+    prove layout.is_tagged_at(before.bytes, block)
+    if layout.size(block) > 0 { look_at(layout, block) }
+  }
+
+  keeping_links(before.queues.all, before.bytes, after, all_blocks)
+  keeping_links(before.queues.large, before.bytes, after, large_blocks)
+}
+
+// Writing one queue's links disturbs nothing else.
+proof fn writing_links(before: Arena, after: [u8; capacity], queue: Int) {
+  require before.is_intact(), queue == all_blocks or queue == large_blocks
+  require every at in 0..capacity {
+    after[at] == before.bytes[at] or before.layout.is_link(queue, at)
+  }
+
+  spec other = if queue == all_blocks { large_blocks } else { all_blocks }
+  claim before.layout.is_tagged(after)
+  claim before.queues.ring(other).is_linked(after, other)
+  claim before.layout.differ_in_gaps(before.bytes, after, large_size_at)
+
+  layout = before.layout
+  prove every block in 0..capacity { layout.is_tagged_at(after, block) } by {
+    prove layout.is_tagged_at(before.bytes, block)
+    if layout.size(block) > 0 { look_at(layout, block) }
+  }
+
+  keeping_links(before.queues.ring(other), before.bytes, after, other)
+}
