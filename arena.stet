@@ -199,7 +199,11 @@ inline fn Arena.text_size(self, block: Start) -> TextSize {
   found.size() - 2 * tag_size - padding
 }
 
-inline fn Arena.tag(self, at: Int) -> Tag { Tag.from_bits(@bytes.load_le16(at)) }
+inline fn Arena.tag(self, at: Int) -> Tag {
+  claim Int(result.bits) == word_at(@bytes, at)
+
+  Tag.from_bits(@bytes.load_le16(at))
+}
 
 inline fn Arena.set_tags(edit self, block: Start, size: BlockSize, both: Tag) {
   @bytes.store_le16(block, both.bits)
@@ -219,4 +223,24 @@ inline fn Arena.set_word(edit self, at: Int, value: Int) {
   @bytes.store_le16(at, u16(value))
 }
 
-inline fn Arena.add_to(edit self, at: Int, change: Int) { @set_word(at, @word(at) + change) }
+// Sets one of the heap's own fields.
+inline fn Arena.set_field(edit self, at: Int, value: Int) {
+  proved require @is_intact(), large_size_at <= at < latest_at, 0 <= value < capacity
+  claim @is_intact()
+    and word_at(@bytes, at) == value
+    and differ_within(old @bytes, @bytes, at, at + 2)
+
+  spec before = self
+  @set_word(at, value)
+  proof writing_spare_bytes(before, @bytes)
+}
+
+inline fn Arena.add_to(edit self, at: Int, change: Int) {
+  spec total = word_at(old @bytes, at) + change
+  proved require @is_sound(), searches_left_at <= at < latest_at, 0 <= total < capacity
+  claim @is_sound()
+    and word_at(@bytes, at) == total
+    and differ_within(old @bytes, @bytes, at, at + 2)
+
+  @set_field(at, @word(at) + change)
+}

@@ -38,15 +38,43 @@ const min_searches_per_choice = 256
 // Sends blocks to the back until one that's large enough is at the front. If there's none, nothing
 // changes.
 inline fn Arena.search(edit self, block_size: Int) -> Start? {
+  spec all = old @queues.all
+  proved require @is_sound(), block_size > 0
+  claim if result is some(block) {
+    @is_sound()
+      and @layout.is_first_fit(all, block, block_size)
+      and identical(@queues.all, all.turned_to(block))
+      and @layout.differ_in_gaps(old @bytes, @bytes, line_count_at)
+  } else {
+    identical(self, old self) and @layout.has_gaps_below(block_size)
+  }
+
   is_large = block_size >= @word(large_size_at)
   queue: Queue = if is_large { large_blocks } else { all_blocks }
+  spec ring = @queues.ring(queue)
+  proof follow_links(ring, @bytes, queue, head)
   var block = @next(queue, head)
-  while block != head and @tag(block).size() < block_size { block = @next(queue, block) }
+  while block != head and @gap_size(block) < block_size {
+    invariant ring.places[block] >= 0
+    invariant every gap in 0..capacity {
+      if ring.has_passed(gap, block) { @layout.gaps[gap] < block_size }
+    }
+
+    decreases ring.size - ring.count_before(block)
+
+    proof follow_links(ring, @bytes, queue, block)
+    block = @next(queue, block)
+  }
+
   if block == head { return none }
+  prove @layout.is_first_fit(all, block, block_size)
 
   // A search for a small block can't have passed a large one.
+  spec before = self
   @turn_to(all_blocks, block)
   if is_large { @turn_to(large_blocks, block) }
+  proof turning_queues(before, @queues, block)
+  prove @is_sound()
 
   if @word(searches_left_at) == 0 { @choose_large_blocks() } else { @add_to(searches_left_at, -1) }
   block
@@ -54,10 +82,32 @@ inline fn Arena.search(edit self, block_size: Int) -> Start? {
 
 // The size of the largest free block.
 fn Arena.largest_free(self) -> Int? {
+  proved require @is_sound()
+  claim @layout.has_gaps_below((result else 0) + 1)
+  claim if result is some(size) { size >= min_block_size and @layout.gaps.has(size) }
+
   queue: Queue = if @next(large_blocks, head) == head { all_blocks } else { large_blocks }
+  spec ring = @queues.ring(queue)
+  proof {
+    follow_links(@queues.large, @bytes, large_blocks, head)
+    follow_links(ring, @bytes, queue, head)
+  }
+
   var block = @next(queue, head), largest = 0
+  spec var best = head
   while block != head {
-    largest = max(largest, @tag(block).size())
+    invariant ring.places[block] >= 0
+    invariant 0 <= best < capacity
+      and (largest == 0 or (ring.has(best) and @layout.gaps[best] == largest))
+    invariant every gap in 0..capacity {
+      if ring.has_passed(gap, block) { @layout.gaps[gap] <= largest }
+    }
+
+    decreases ring.size - ring.count_before(block)
+
+    proof follow_links(ring, @bytes, queue, block)
+    spec best = if @layout.gaps[block] > largest { block } else { best }
+    largest = max(largest, @gap_size(block))
     block = @next(queue, block)
   }
 
@@ -66,31 +116,101 @@ fn Arena.largest_free(self) -> Int? {
 
 // Adds a free block at the front, or else at the back.
 inline fn Arena.enqueue(edit self, block: Start, size: Int, at_front: Bool) {
+  spec all = old @queues.all
+  proved require @is_sound(),
+    @layout.can_be_gap(block, block + size),
+    has_tags(@bytes, block, size, 0)
+  claim @is_sound() and identical(@layout, (old @layout).with_gap(block, block + size))
+  claim identical(@queues.all, all.with_block(block, all.place_for(at_front)))
+  claim @layout.differ_in_gaps(old @bytes, @bytes, large_size_at)
+
+  spec before = self
+  proof tagging_a_gap(self, block, block + size)
+  @layout = proof_only(@layout.with_gap(block, block + size))
   @link(all_blocks, block, at_front)
   if size >= @word(large_size_at) { @link(large_blocks, block, at_front) }
+  proof queuing_a_gap(before, @queues, block, block + size, at_front)
 }
 
 // Takes a free block out, and returns whether it was at the front.
 inline fn Arena.dequeue(edit self, block: Start, size: Int) -> Bool {
+  proved require @is_sound(), @layout.gaps[block] == size, size > 0
+  claim @is_sound() and identical(@layout, (old @layout).without_gap(block))
+  claim identical(@queues.all, (old @queues.all).without(block))
+  claim result == ((old @queues.all).places[block] == 1)
+  claim (old @layout).differ_in_gaps(old @bytes, @bytes, large_size_at)
+
+  spec before = self
   if size >= @word(large_size_at) { _ = @unlink(large_blocks, block) }
-  @unlink(all_blocks, block)
+  was_at_front = @unlink(all_blocks, block)
+  proof {
+    unqueuing_a_gap(before, @queues, block)
+    dropping_a_gap(self, block)
+  }
+
+  @layout = proof_only(@layout.without_gap(block))
+  was_at_front
 }
 
 // Sets the size from which a block is large, and makes their queue anew.
 fn Arena.choose_large_blocks(edit self) {
+  spec all = old @queues.all
+  proved require @is_intact(), @layout.is_all_queued(all)
+  claim @is_sound() and identical(@queues.all, all)
+  claim @layout.differ_in_gaps(old @bytes, @bytes, line_count_at)
+
+  proof {
+    follow_links(all, @bytes, all_blocks, head)
+    totals_fit(@layout)
+  }
+
   var counts = [0; max_large_size / alignment + 1], block = @next(all_blocks, head)
   while block != head {
-    counts[min(@tag(block).size(), max_large_size) / alignment] += 1
+    invariant all.places[block] >= 0 and counts.sum() == all.count_before(block)
+    invariant every count in counts { 0 <= count <= all.count_before(block) }
+    decreases all.size - all.count_before(block)
+
+    proof follow_links(all, @bytes, all_blocks, block)
+    counts[min(@gap_size(block), max_large_size) / alignment] += 1
     block = @next(all_blocks, block)
   }
 
   large_size = large_size_for(counts)
-  @set_word(large_size_at, large_size)
-  @set_word(searches_left_at, min_searches_per_choice + 2 * counts.sum())
+  @set_field(large_size_at, large_size)
+  @set_field(searches_left_at, min_searches_per_choice + 2 * counts.sum())
+  @queue_large_blocks(large_size)
+}
+
+fn Arena.queue_large_blocks(edit self, large_size: Int) {
+  spec all = old @queues.all
+  proved require @is_intact(), @layout.is_all_queued(all)
+  proved require large_size == @large_size(), large_size >= min_large_size
+  claim @is_sound() and identical(@queues.all, all)
+  claim @layout.differ_in_gaps(old @bytes, @bytes, large_size_at)
+
+  spec before = self
   @join(large_blocks, head, head)
-  block = @next(all_blocks, head)
+  @queues = proof_only(Queues { all, large: Ring.empty() })
+  proof {
+    writing_links(before, @bytes, large_blocks)
+    follow_links(all, @bytes, all_blocks, head)
+  }
+
+  prove Ring.empty().is_linked(@bytes, large_blocks)
+
+  var block = @next(all_blocks, head)
   while block != head {
-    if @tag(block).size() >= large_size { @link(large_blocks, block, false) }
+    invariant @is_intact() and identical(@queues.all, all) and all.places[block] >= 0
+    invariant @layout.differ_in_gaps(old @bytes, @bytes, large_size_at) and @queues.are_in_step()
+    invariant every gap in 0..capacity {
+      @queues.large.has(gap) == (all.has_passed(gap, block) and @layout.gaps[gap] >= large_size)
+    }
+
+    decreases all.size - all.count_before(block)
+
+    proof follow_links(@queues.large, @bytes, large_blocks, head)
+    if @gap_size(block) >= large_size { @link(large_blocks, block, false) }
+    proof follow_links(all, @bytes, all_blocks, block)
     block = @next(all_blocks, block)
   }
 }
@@ -98,10 +218,14 @@ fn Arena.choose_large_blocks(edit self) {
 // Takes in smaller and smaller blocks, until there would be too many. counts[n] is how many free
 // blocks have n * alignment bytes.
 fn large_size_for(counts: [Int]) -> Int {
+  claim min_large_size <= result < capacity
+
   var wanted = counts.sum() / blocks_per_large, size = max_large_size
   if wanted == 0 { return none_are_large }
 
   while size > min_large_size {
+    invariant min_large_size <= size <= max_large_size and size % alignment == 0
+
     wanted -= counts[size / alignment]
     if wanted < counts[size / alignment - 1] { break }
     size -= alignment
@@ -134,7 +258,7 @@ inline fn Arena.turn_to(edit self, queue: Queue, block: Start) {
 
 inline fn Arena.link(edit self, queue: Queue, block: Start, at_front: Bool) {
   spec ring = (old @queues).ring(queue)
-  spec longer = ring.with_block(block, if at_front { 1 } else { ring.size + 1 })
+  spec longer = ring.with_block(block, ring.place_for(at_front))
   proved require @is_intact(), @layout.can_link(queue, block), not ring.has(block)
   claim @has_relinked(old self, queue, longer)
 
@@ -197,3 +321,11 @@ inline fn Arena.join(edit self, queue: Queue, first: Start, second: Start) {
 inline fn Arena.next(self, queue: Queue, block: Start) -> Start { @word(block + queue) }
 
 inline fn Arena.previous(self, queue: Queue, block: Start) -> Start { @word(block + queue + 2) }
+
+inline fn Arena.gap_size(self, block: Start) -> Int {
+  proved require @is_intact(), @layout.gaps[block] > 0
+  claim result == @layout.gaps[block] and result >= min_block_size
+
+  proof read_tags(self, block)
+  @tag(block).size()
+}

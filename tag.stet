@@ -36,7 +36,11 @@ pub fn Tag.used(size: BlockSize, is_padded: Bool) -> Tag {
 }
 
 // The size of the whole block, including both tags.
-pub fn Tag.size(self) -> Int { Int(@bits & ~(used_bit | padded_bit)) }
+pub fn Tag.size(self) -> Int {
+  claim result == Int(@bits) / 4 * 4
+
+  Int(@bits & ~(used_bit | padded_bit))
+}
 
 pub fn Tag.is_free(self) -> Bool { (@bits & used_bit) == 0 }
 

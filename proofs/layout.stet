@@ -86,6 +86,14 @@ spec fn Layout.is_free(self, at: Int) -> Bool {
   0 <= at < capacity and 0 < @owners[at] < capacity and @gaps[@owners[at]] > 0
 }
 
+spec fn Layout.can_be_gap(self, start: Int, end: Int) -> Bool {
+  is_block(start, end) and @is_vacant(start, end) and not @is_free(start - 1) and not @is_free(end)
+}
+
+spec fn Layout.has_gaps_below(self, size: Int) -> Bool {
+  every gap in 0..capacity { @gaps[gap] < size }
+}
+
 spec fn Layout.line_count(self) -> Int {
   opaque
   @lines.count(size => size > 0)
@@ -199,8 +207,7 @@ proof fn adding_a_line(before: Layout, start: Int, end: Int, text_size: Int) {
 }
 
 proof fn adding_a_gap(before: Layout, start: Int, end: Int) {
-  require before.is_consistent(), is_block(start, end), before.is_vacant(start, end)
-  require not before.is_free(start - 1), not before.is_free(end)
+  require before.is_consistent(), before.can_be_gap(start, end)
 
   spec after = before.with_gap(start, end)
   claim after.is_consistent()

@@ -99,6 +99,23 @@ spec fn Ring.place_before(self, place: Int) -> Int {
   if place == 0 { @size } else { place - 1 }
 }
 
+spec fn Ring.place_for(self, at_front: Bool) -> Int {
+  if at_front { 1 } else { @size + 1 }
+}
+
+// How many blocks a walk from the front has passed when it gets to this one, or back to the head.
+spec fn Ring.count_before(self, block: Int) -> Int {
+  require 0 <= block < capacity
+
+  @place_before(@places[block])
+}
+
+spec fn Ring.has_passed(self, other: Int, block: Int) -> Bool {
+  require 0 <= block < capacity
+
+  @has(other) and @places[other] <= @count_before(block)
+}
+
 // The two bytes at this offset, as a number.
 spec fn word_at(bytes: [u8; capacity], at: Int) -> Int {
   claim 0 <= result < capacity

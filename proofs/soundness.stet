@@ -75,13 +75,23 @@ spec fn Arena.is_intact(self) -> Bool {
 
 spec fn Arena.large_size(self) -> Int { word_at(@bytes, large_size_at) }
 
+spec fn Layout.is_all_queued(self, all: Ring) -> Bool {
+  all.size == @gap_count() and every block in 0..capacity { all.has(block) == (@gaps[block] > 0) }
+}
+
 spec fn Layout.is_queued(self, queues: Queues, large_size: Int) -> Bool {
   opaque
-  large_size >= min_large_size
-    and queues.all.size == @gap_count()
+  @is_all_queued(queues.all)
+    and large_size >= min_large_size
     and queues.are_in_step()
-    and (every block in 0..capacity { queues.all.has(block) == (@gaps[block] > 0) })
-    and (every block in 0..capacity { queues.large.has(block) == (@gaps[block] >= large_size) })
+    and every block in 0..capacity { queues.large.has(block) == (@gaps[block] >= large_size) }
+}
+
+// This gap is large enough, and none that's before it in the queue is.
+spec fn Layout.is_first_fit(self, all: Ring, block: Int, size: Int) -> Bool {
+  all.has(block) and @gaps[block] >= size and every gap in 0..capacity {
+    if all.has_passed(gap, block) { @gaps[gap] < size }
+  }
 }
 
 spec fn Arena.is_sound(self) -> Bool { @is_intact() and @layout.is_queued(@queues, @large_size()) }
@@ -179,4 +189,109 @@ proof fn writing_links(before: Arena, after: [u8; capacity], queue: Int) {
   }
 
   keeping_links(before.queues.ring(other), before.bytes, after, other)
+}
+
+proof fn read_tags(arena: Arena, block: Int) {
+  require arena.is_intact(), 0 <= block < capacity, arena.layout.size(block) > 0
+
+  spec layout = arena.layout
+  claim is_block(block, block + layout.size(block))
+  claim if layout.lines[block] == 0 {
+    has_tags(arena.bytes, block, layout.gaps[block], 0)
+  } else {
+    layout.gaps[block] == 0
+      and suits(layout.lines[block], layout.texts[block])
+      and has_line_tags(arena.bytes, block, layout.lines[block], layout.texts[block])
+  }
+
+  look_at(layout, block)
+  prove layout.is_tagged_at(arena.bytes, block)
+}
+
+// Vacant bytes that have a gap's tags can be taken for one.
+proof fn tagging_a_gap(arena: Arena, start: Int, end: Int) {
+  require arena.is_intact(),
+    arena.layout.can_be_gap(start, end),
+    has_tags(arena.bytes, start, end - start, 0)
+
+  spec layout = arena.layout.with_gap(start, end)
+  claim Arena { ..arena, layout }.is_intact()
+  claim not arena.queues.all.has(start) and not arena.queues.large.has(start)
+
+  adding_a_gap(arena.layout, start, end)
+  vacant_has_no_block(arena.layout, start, end)
+  prove every block in 0..capacity { layout.is_tagged_at(arena.bytes, block) } by {
+    prove arena.layout.is_tagged_at(arena.bytes, block)
+  }
+}
+
+proof fn dropping_a_gap(arena: Arena, gap: Int) {
+  require arena.is_intact(), 0 <= gap < capacity, arena.layout.gaps[gap] > 0
+  require not arena.queues.all.has(gap), not arena.queues.large.has(gap)
+
+  spec layout = arena.layout.without_gap(gap)
+  claim Arena { ..arena, layout }.is_intact()
+
+  removing_a_gap(arena.layout, gap)
+  prove every block in 0..capacity { layout.is_tagged_at(arena.bytes, block) } by {
+    prove arena.layout.is_tagged_at(arena.bytes, block)
+  }
+}
+
+// The three ways in which both queues change together keep them in step.
+
+proof fn queuing_a_gap(before: Arena, after: Queues, start: Int, end: Int, at_front: Bool) {
+  spec all = before.queues.all
+  spec large = before.queues.large
+
+  require before.is_sound(), before.layout.can_be_gap(start, end)
+  require identical(after.all, all.with_block(start, all.place_for(at_front)))
+  require identical(
+    after.large,
+    if end - start >= before.large_size() {
+      large.with_block(start, large.place_for(at_front))
+    } else {
+      large
+    },
+  )
+
+  claim before.layout.with_gap(start, end).is_queued(after, before.large_size())
+
+  adding_a_gap(before.layout, start, end)
+  vacant_has_no_block(before.layout, start, end)
+  prove all.is_ordered() and large.is_ordered()
+  prove before.queues.are_in_step()
+  prove after.are_in_step()
+}
+
+proof fn unqueuing_a_gap(before: Arena, after: Queues, gap: Int) {
+  spec all = before.queues.all
+  spec large = before.queues.large
+
+  require before.is_sound(), all.has(gap), identical(after.all, all.without(gap))
+  require identical(after.large, if large.has(gap) { large.without(gap) } else { large })
+
+  claim before.layout.without_gap(gap).is_queued(after, before.large_size())
+
+  removing_a_gap(before.layout, gap)
+  prove all.is_ordered() and large.is_ordered()
+  prove before.queues.are_in_step()
+  prove after.are_in_step()
+}
+
+proof fn turning_queues(before: Arena, after: Queues, gap: Int) {
+  spec all = before.queues.all
+  spec large = before.queues.large
+
+  require before.is_sound(), all.has(gap), identical(after.all, all.turned_to(gap))
+  require (large.has(gap) and identical(after.large, large.turned_to(gap)))
+    or (identical(after.large, large) and every other in 0..capacity {
+      if large.has(other) { not all.has_passed(other, gap) }
+    })
+
+  claim before.layout.is_queued(after, before.large_size())
+
+  prove all.is_ordered() and large.is_ordered()
+  prove before.queues.are_in_step()
+  prove after.are_in_step()
 }
