@@ -22,15 +22,21 @@ type End = Int where 0 <= it <= capacity
 type TextSize = Int where 0 <= it <= max_line_size
 
 // Unlike a LineHeap, an Arena may be partway through a change.
-// The other two fields say what the bytes stand for. Only proofs read them, and they take no
+// The other fields say what the bytes stand for. Only proofs read them, and they take no
 // memory.
-type Arena { bytes: [u8; capacity], layout: ProofOnly<Layout>, queues: ProofOnly<Queues> }
+type Arena {
+  bytes: [u8; capacity],
+  layout: ProofOnly<Layout>,
+  queues: ProofOnly<Queues>,
+  listed: ProofOnly<List<Bool>>,
+}
 
 fn Arena.new() -> Arena {
   var arena = Arena {
     bytes: [0; capacity],
     layout: proof_only(Layout.empty()),
     queues: proof_only(Queues { all: Ring.empty(), large: Ring.empty() }),
+    listed: proof_only(range_list(0, capacity).map(_ => false)),
   }
 
   arena.set_tags(0, own_block_size, Tag.used(own_block_size, false))
@@ -193,7 +199,20 @@ inline fn Arena.text_at(self, block: End, size: TextSize) -> edit [u8] {
   @bytes[block + tag_size..block + tag_size + size]
 }
 
+inline fn Arena.block_size(self, block: Int) -> Int {
+  proved require @is_intact(), 0 <= block < capacity, @layout.size(block) > 0
+  claim result == @layout.size(block) and is_block(block, block + result)
+  claim @layout.lines[block] == 0 or @layout.gaps[block] == 0
+
+  proof read_tags(self, block)
+  @tag(block).size()
+}
+
 inline fn Arena.text_size(self, block: Start) -> TextSize {
+  proved require @is_intact(), @layout.lines[block] > 0
+  claim @layout.has_line(block, result)
+
+  proof read_tags(self, block)
   found = @tag(block)
   padding = Int(@bytes[block + found.size() - tag_size - 1]) * Int(found.is_padded())
   found.size() - 2 * tag_size - padding

@@ -54,7 +54,7 @@ inline fn Arena.search(edit self, block_size: Int) -> Start? {
   spec ring = @queues.ring(queue)
   proof follow_links(ring, @bytes, queue, head)
   var block = @next(queue, head)
-  while block != head and @gap_size(block) < block_size {
+  while block != head and @block_size(block) < block_size {
     invariant ring.places[block] >= 0
     invariant every gap in 0..capacity {
       if ring.has_passed(gap, block) { @layout.gaps[gap] < block_size }
@@ -107,7 +107,7 @@ fn Arena.largest_free(self) -> Int? {
 
     proof follow_links(ring, @bytes, queue, block)
     spec best = if @layout.gaps[block] > largest { block } else { best }
-    largest = max(largest, @gap_size(block))
+    largest = max(largest, @block_size(block))
     block = @next(queue, block)
   }
 
@@ -171,7 +171,7 @@ fn Arena.choose_large_blocks(edit self) {
     decreases all.size - all.count_before(block)
 
     proof follow_links(all, @bytes, all_blocks, block)
-    counts[min(@gap_size(block), max_large_size) / alignment] += 1
+    counts[min(@block_size(block), max_large_size) / alignment] += 1
     block = @next(all_blocks, block)
   }
 
@@ -209,7 +209,7 @@ fn Arena.queue_large_blocks(edit self, large_size: Int) {
     decreases all.size - all.count_before(block)
 
     proof follow_links(@queues.large, @bytes, large_blocks, head)
-    if @gap_size(block) >= large_size { @link(large_blocks, block, false) }
+    if @block_size(block) >= large_size { @link(large_blocks, block, false) }
     proof follow_links(all, @bytes, all_blocks, block)
     block = @next(all_blocks, block)
   }
@@ -321,11 +321,3 @@ inline fn Arena.join(edit self, queue: Queue, first: Start, second: Start) {
 inline fn Arena.next(self, queue: Queue, block: Start) -> Start { @word(block + queue) }
 
 inline fn Arena.previous(self, queue: Queue, block: Start) -> Start { @word(block + queue + 2) }
-
-inline fn Arena.gap_size(self, block: Start) -> Int {
-  proved require @is_intact(), @layout.gaps[block] > 0
-  claim result == @layout.gaps[block] and result >= min_block_size
-
-  proof read_tags(self, block)
-  @tag(block).size()
-}

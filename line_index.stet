@@ -21,7 +21,11 @@ const no_line: u8 = 255
 const usual_steps = 6
 
 inline fn Arena.has(self, line: Offset) -> Bool {
+  proved require @is_whole()
+  claim result == (@layout.lines[Int(line)] > 0)
+
   block = Int(line)
+  proof reading_index(@bytes, @listed, block)
   first = block - block % page_size + Int(@bytes[index_entry(block)]) * alignment
   if first > block or block > capacity - min_block_size { return false }
 
@@ -29,17 +33,32 @@ inline fn Arena.has(self, line: Offset) -> Bool {
   // steps. So these have no branch, and stay put once they've arrived.
   var near: Start = first
   for _ in 0..usual_steps {
-    next = near + @tag(near).size()
+    invariant near <= block and @layout.size(near) > 0
+
+    proof step_over(@layout, near)
+    next = near + @block_size(near)
     near = if next <= block { next } else { near }
   }
 
   var at: Int = near
-  while at < block { at += @tag(at).size() }
+  while at < block {
+    invariant 0 <= at <= capacity
+      and if at <= block { @layout.size(at) > 0 } else { @layout.lines[block] == 0 }
+    decreases capacity - at
+
+    proof step_over(@layout, at)
+    at += @block_size(at)
+  }
+
+  proof if at == block { read_tags(self, block) }
   at == block and not @tag(block).is_free()
 }
 
 // Returns the size of a line's text. Every offset from a caller comes through here.
 inline fn Arena.checked_size(self, line: Offset) -> TextSize {
+  proved require @is_valid()
+  claim @layout.has_line(Int(line), result)
+
   // The high halves cancel only if this is the latest line.
   size = @bytes.load_le32(latest_at) ^ (u32(line) << 16)
   if size <= max_line_size { Int(size) } else { @look_up_size(line) }
@@ -48,6 +67,9 @@ inline fn Arena.checked_size(self, line: Offset) -> TextSize {
 // As a `require`, this test would be a loop that no caller could prove away, and each of them would
 // get a warning.
 fn Arena.look_up_size(self, line: Offset) -> TextSize {
+  proved require @is_whole()
+  claim @layout.has_line(Int(line), result)
+
   if not @has(line) {
     panic("no line starts at this offset: it may have been freed or moved")
   }
@@ -56,19 +78,49 @@ fn Arena.look_up_size(self, line: Offset) -> TextSize {
 }
 
 fn Arena.set_latest(edit self, block: Start, text_size: u16) {
+  proved require @is_intact()
+  claim @is_intact() and differ_within(old @bytes, @bytes, latest_at, latest_at + 4)
+  claim word_at(@bytes, latest_at) == text_size and word_at(@bytes, latest_at + 2) == block
+
+  spec before = self
   @bytes.store_le32(latest_at, (u32(block) << 16) | u32(text_size))
+  proof writing_spare_bytes(before, @bytes)
 }
 
 // No line is this long, so no offset matches.
-fn Arena.forget_latest(edit self) { @set_latest(0, u16(max_line_size + 1)) }
+fn Arena.forget_latest(edit self) {
+  proved require @is_intact()
+  claim @is_intact() and differ_within(old @bytes, @bytes, latest_at, latest_at + 4)
+  claim word_at(@bytes, latest_at) > max_line_size
+
+  @set_latest(0, u16(max_line_size + 1))
+}
 
 fn Arena.index_line(edit self, block: Start) {
+  proved require @is_sound(), is_block(block, block + min_block_size)
+  claim @has_relisted(old self, block, true)
+
+  spec before = self
   entry = index_entry(block)
   @bytes[entry] = min(@bytes[entry], place_in_page(block))
+  proof {
+    listing(before.bytes, @bytes, @listed, block)
+    writing_spare_bytes(before, @bytes)
+  }
+
+  @listed = proof_only(@listed.with_item_at(block, true))
 }
 
 // next_line is where the line after this one starts, or the end of the array.
 fn Arena.unindex_line(edit self, block: Start, next_line: End) {
+  proved require @is_sound(),
+    block < next_line,
+    @listed[block],
+    next_line == capacity or @listed[next_line]
+  proved require every other in block + 1..next_line { not @listed[other] }
+  claim @has_relisted(old self, block, false)
+
+  spec before = self
   entry = index_entry(block)
   if @bytes[entry] == place_in_page(block) {
     @bytes[entry] = if next_line < capacity and index_entry(next_line) == entry {
@@ -77,6 +129,13 @@ fn Arena.unindex_line(edit self, block: Start, next_line: End) {
       no_line
     }
   }
+
+  proof {
+    unlisting(before.bytes, @bytes, @listed, block, next_line)
+    writing_spare_bytes(before, @bytes)
+  }
+
+  @listed = proof_only(@listed.with_item_at(block, false))
 }
 
 fn index_entry(block: End) -> Int { index_at + block / page_size }

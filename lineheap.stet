@@ -3,7 +3,7 @@
 
 pub module
 
-part arena, free_queue, line_index, proofs/layout, proofs/ring, proofs/soundness
+part arena, free_queue, line_index, proofs/layout, proofs/ring, proofs/index, proofs/soundness
 
 import ./tag { BlockSize, Tag, alignment, block_size_for, min_block_size, tag_size }
 

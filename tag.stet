@@ -42,14 +42,22 @@ pub fn Tag.size(self) -> Int {
   Int(@bits & ~(used_bit | padded_bit))
 }
 
-pub fn Tag.is_free(self) -> Bool { (@bits & used_bit) == 0 }
+pub fn Tag.is_free(self) -> Bool {
+  claim result == (@bits % 2 == 0)
+
+  (@bits & used_bit) == 0
+}
 
 // The block's size if it's free, or else 0.
 pub fn Tag.free_size(self) -> Int {
   if @is_free() { @size() } else { 0 }
 }
 
-pub fn Tag.is_padded(self) -> Bool { (@bits & padded_bit) != 0 }
+pub fn Tag.is_padded(self) -> Bool {
+  claim result == (@bits % 4 >= 2)
+
+  (@bits & padded_bit) != 0
+}
 
 // The size of the smallest block that holds a line of this many bytes.
 pub fn block_size_for(text_size: Size) -> Int {

@@ -81,6 +81,13 @@ spec fn Layout.is_vacant(self, start: Int, end: Int) -> Bool {
   }
 }
 
+// Every byte is in some block, apart from these.
+spec fn Layout.has_hole(self, start: Int, end: Int) -> Bool {
+  every at in own_block_size..capacity { (@owners[at] == 0) == (start <= at < end) }
+}
+
+spec fn Layout.is_covered(self) -> Bool { @has_hole(0, 0) }
+
 // Whether this byte is part of a gap.
 spec fn Layout.is_free(self, at: Int) -> Bool {
   0 <= at < capacity and 0 < @owners[at] < capacity and @gaps[@owners[at]] > 0
@@ -88,6 +95,13 @@ spec fn Layout.is_free(self, at: Int) -> Bool {
 
 spec fn Layout.can_be_gap(self, start: Int, end: Int) -> Bool {
   is_block(start, end) and @is_vacant(start, end) and not @is_free(start - 1) and not @is_free(end)
+}
+
+spec fn Layout.has_line(self, block: Int, text_size: Int) -> Bool {
+  0 <= block < capacity
+    and is_block(block, block + @lines[block])
+    and @texts[block] == text_size
+    and suits(@lines[block], text_size)
 }
 
 spec fn Layout.has_gaps_below(self, size: Int) -> Bool {

@@ -1,9 +1,9 @@
 // What it means for the array to agree with the Layout and the Rings, and the writes that keep it
 // so. Each of these conditions includes the one before it:
 //
-// - Intact: the tags are those of the layout, and the links are those of the rings.
+// - Intact: the tags, the links and the page index say what the layout, the rings and `listed` do.
 // - Sound: the rings have just the gaps that they should. Some bytes may be in no block.
-// - Whole: every byte is in a block, and the page index and the free bytes' total are right.
+// - Whole: every byte is in a block, just the lines are listed, and the free bytes' total is right.
 // - Valid: the other totals and the latest line are right too. This holds between calls.
 
 part of lineheap
@@ -71,6 +71,8 @@ spec fn Arena.is_intact(self) -> Bool {
     and @layout.is_tagged(@bytes)
     and @layout.has_ring(@bytes, all_blocks, @queues.all)
     and @layout.has_ring(@bytes, large_blocks, @queues.large)
+    and @listed.size == capacity
+    and has_index(@bytes, @listed)
 }
 
 spec fn Arena.large_size(self) -> Int { word_at(@bytes, large_size_at) }
@@ -95,6 +97,31 @@ spec fn Layout.is_first_fit(self, all: Ring, block: Int, size: Int) -> Bool {
 }
 
 spec fn Arena.is_sound(self) -> Bool { @is_intact() and @layout.is_queued(@queues, @large_size()) }
+
+spec fn Arena.is_whole(self) -> Bool {
+  @is_sound()
+    and @layout.is_covered()
+    and @lists_its_lines()
+    and word_at(@bytes, free_bytes_at) == @layout.free_bytes()
+}
+
+spec fn Arena.lists_its_lines(self) -> Bool {
+  @listed.size == capacity
+    and every block in 0..capacity { @listed[block] == (@layout.lines[block] > 0) }
+}
+
+spec fn Arena.is_valid(self) -> Bool {
+  @is_whole()
+    and @has_good_latest()
+    and word_at(@bytes, line_count_at) == @layout.line_count()
+    and word_at(@bytes, text_bytes_at) == @layout.text_bytes()
+}
+
+// If a line is remembered, it's still there and still has that size.
+spec fn Arena.has_good_latest(self) -> Bool {
+  (text_size, block) = (word_at(@bytes, latest_at), word_at(@bytes, latest_at + 2))
+  text_size > max_line_size or (@layout.lines[block] > 0 and @layout.texts[block] == text_size)
+}
 
 // Whether this byte is where the head or a gap has its links for this queue.
 spec fn Layout.is_link(self, queue: Int, at: Int) -> Bool {
@@ -138,6 +165,14 @@ spec fn Arena.has_relinked(self, before: Arena, queue: Int, ring: Ring) -> Bool 
     and @layout.differ_in_gaps(before.bytes, @bytes, large_size_at)
 }
 
+// The index now lists this block, or no longer does, and nothing else has changed.
+spec fn Arena.has_relisted(self, before: Arena, block: Int, is_listed: Bool) -> Bool {
+  @is_sound()
+    and 0 <= block < before.listed.size
+    and identical(@listed, before.listed.with_item_at(block, is_listed))
+    and differ_within(before.bytes, @bytes, index_at, index_at + page_count)
+}
+
 // What's known of the block that starts here, and of the bytes at its ends.
 proof fn look_at(layout: Layout, block: Int) {
   require layout.is_consistent(), 0 <= block < capacity, layout.size(block) > 0
@@ -153,12 +188,29 @@ proof fn look_at(layout: Layout, block: Int) {
   }
 }
 
+// No block starts inside this one, and the next starts where it ends.
+proof fn step_over(layout: Layout, block: Int) {
+  require layout.is_consistent(), layout.is_covered(), 0 <= block < capacity, layout.size(block) > 0
+
+  spec end = block + layout.size(block)
+  claim is_block(block, end) and (end == capacity or layout.size(end) > 0)
+  claim every at in block + 1..end { layout.lines[at] == 0 and layout.gaps[at] == 0 }
+
+  look_at(layout, block)
+  if end < capacity { look_at(layout, layout.owners[end]) }
+}
+
 proof fn writing_spare_bytes(before: Arena, after: [u8; capacity]) {
   require before.is_intact()
   require every at in 0..capacity { after[at] == before.bytes[at] or before.layout.is_spare(at) }
+
+  spec keeps_index = every at in index_at..index_at + page_count { after[at] == before.bytes[at] }
   claim before.layout.is_tagged(after)
   claim before.queues.all.is_linked(after, all_blocks)
   claim before.queues.large.is_linked(after, large_blocks)
+  claim if keeps_index { has_index(after, before.listed) } by {
+    keeping_index(before.bytes, after, before.listed)
+  }
 
   layout = before.layout
   prove every block in 0..capacity { layout.is_tagged_at(after, block) } by {
@@ -179,7 +231,7 @@ proof fn writing_links(before: Arena, after: [u8; capacity], queue: Int) {
 
   spec other = if queue == all_blocks { large_blocks } else { all_blocks }
   claim before.layout.is_tagged(after)
-  claim before.queues.ring(other).is_linked(after, other)
+  claim before.queues.ring(other).is_linked(after, other) and has_index(after, before.listed)
   claim before.layout.differ_in_gaps(before.bytes, after, large_size_at)
 
   layout = before.layout
@@ -189,6 +241,7 @@ proof fn writing_links(before: Arena, after: [u8; capacity], queue: Int) {
   }
 
   keeping_links(before.queues.ring(other), before.bytes, after, other)
+  keeping_index(before.bytes, after, before.listed)
 }
 
 proof fn read_tags(arena: Arena, block: Int) {

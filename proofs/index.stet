@@ -1,0 +1,77 @@
+// What the page index says, for proofs. `listed` has an item for every offset, which is true if the
+// index counts a line there.
+
+part of lineheap
+
+spec fn entry_of(bytes: [u8; capacity], page: Int) -> Int {
+  require 0 <= page < page_count
+
+  Int(bytes[index_at + page])
+}
+
+// Each page's entry leads to a listed line in that page, and no listed line comes before it.
+spec fn has_index(bytes: [u8; capacity], listed: [Bool]) -> Bool {
+  opaque
+  listed.size == capacity
+    and (every block in 0..capacity {
+      if listed[block] {
+        block % 4 == 0 and entry_of(bytes, block / page_size) <= block % page_size / 4
+      }
+    })
+    and (every page in 0..page_count {
+      entry = entry_of(bytes, page)
+      first = page * page_size + entry * 4
+      entry == no_line or (entry < page_size / 4 and first < capacity and listed[first])
+    })
+}
+
+proof fn keeping_index(before: [u8; capacity], after: [u8; capacity], listed: [Bool]) {
+  require has_index(before, listed)
+  require every at in index_at..index_at + page_count { after[at] == before[at] }
+  claim has_index(after, listed)
+}
+
+// The offset where a walk starts is a listed line, and the block isn't listed if it's before that.
+proof fn reading_index(bytes: [u8; capacity], listed: [Bool], block: Int) {
+  require has_index(bytes, listed), 0 <= block < capacity
+
+  spec first = block - block % page_size + entry_of(bytes, block / page_size) * 4
+  claim listed.size == capacity and if first <= block { listed[first] } else { not listed[block] }
+}
+
+proof fn listing(before: [u8; capacity], after: [u8; capacity], listed: [Bool], block: Int) {
+  spec page = block / page_size
+
+  require has_index(before, listed), is_block(block, block + 8)
+  require differ_within(before, after, index_at + page, index_at + page + 1)
+  require entry_of(after, page) == min(entry_of(before, page), block % page_size / 4)
+
+  claim listed.size == capacity and has_index(after, listed.with_item_at(block, true))
+}
+
+proof fn unlisting(
+  before: [u8; capacity],
+  after: [u8; capacity],
+  listed: [Bool],
+  block: Int,
+  next: Int,
+) {
+  spec page = block / page_size
+
+  require has_index(before, listed),
+    listed.size == capacity,
+    0 <= block < next <= capacity,
+    listed[block]
+  require next == capacity or listed[next], every other in block + 1..next { not listed[other] }
+  require differ_within(before, after, index_at + page, index_at + page + 1)
+  require entry_of(after, page)
+    == if entry_of(before, page) != block % page_size / 4 {
+      entry_of(before, page)
+    } else if next < capacity and next / page_size == page {
+      next % page_size / 4
+    } else {
+      Int(no_line)
+    }
+
+  claim has_index(after, listed.with_item_at(block, false))
+}
