@@ -32,6 +32,9 @@ type Arena {
 }
 
 fn Arena.new() -> Arena {
+  claim result.is_valid() and result.layout.gaps[own_block_size] == capacity - own_block_size
+  claim every block in 0..capacity { result.layout.lines[block] == 0 }
+
   var arena = Arena {
     bytes: [0; capacity],
     layout: proof_only(Layout.empty()),
@@ -41,6 +44,7 @@ fn Arena.new() -> Arena {
 
   arena.set_tags(0, own_block_size, Tag.used(own_block_size, false))
   arena.bytes[index_at..index_at + page_count].fill(no_line)
+  prove arena.is_intact()
   arena.forget_latest()
   arena.choose_large_blocks()
   arena.make_free(own_block_size, capacity, true)
@@ -50,9 +54,21 @@ fn Arena.new() -> Arena {
 
 // Makes a line, whose text is left for the caller to write.
 inline fn Arena.new_line(edit self, text_size: Size) -> Start? {
+  proved require @is_valid()
+  claim if result is some(block) {
+    @is_valid() and @has_placed(old self, block, text_size)
+  } else {
+    identical(self, old self) and @layout.has_gaps_below(text_size + 4)
+  }
+
   if text_size > max_line_size { return none }
 
   block = try @place(text_size)
+  proof {
+    totals_fit(old @layout)
+    totals_fit(@layout)
+  }
+
   @add_to(line_count_at, 1)
   @add_to(text_bytes_at, text_size)
   @set_latest(block, u16(text_size))
@@ -61,10 +77,29 @@ inline fn Arena.new_line(edit self, text_size: Size) -> Start? {
 
 // Searches for a free block, and puts a line's tags at its start.
 fn Arena.place(edit self, text_size: TextSize) -> Start? {
+  proved require @is_whole()
+  claim if result is some(block) {
+    @is_whole()
+      and @has_placed(old self, block, text_size)
+      and @keeps_totals(old self)
+      and @layout.has_grown(old @layout, 1, text_size)
+  } else {
+    identical(self, old self) and @layout.has_gaps_below(text_size + 4)
+  }
+
   block = try @search(block_size_for(text_size))
-  size = @tag(block).size()
+  size = @block_size(block)
+  proof {
+    look_at(@layout, block)
+    step_over(@layout, block)
+    removing_a_gap(@layout, block)
+  }
+
+  prove not @layout.is_free(block + size)
   _ = @dequeue(block, size)
-  @add_to(free_bytes_at, -@make_line(block, block + size, text_size, true))
+  taken = @make_line(block, block + size, text_size, true)
+  proof totals_fit(@layout)
+  @add_to(free_bytes_at, -taken)
   @index_line(block)
   block
 }
@@ -116,7 +151,7 @@ fn Arena.relocate(edit self, block: Start, old_size: TextSize, text_size: TextSi
   start: Start = block - @free_size_before(block)
   end: End = block + size + @free_size_after(block + size)
   if start + block_size_for(text_size) <= end {
-    was_at_front = @dequeue_neighbors(start, block, block + size, end)
+    was_at_front = @vacate(start, block, block + size, end)
     @bytes.copy_items(block + tag_size, start + tag_size, old_size)
     @add_to(free_bytes_at, size - @make_line(start, end, text_size, was_at_front))
     @unindex_line(block, end)
@@ -131,10 +166,19 @@ fn Arena.relocate(edit self, block: Start, old_size: TextSize, text_size: TextSi
 }
 
 fn Arena.release(edit self, block: Start) {
-  size = @tag(block).size()
+  spec room_start = (old @layout).start_of_room(block)
+  proved require @is_whole(), @layout.lines[block] > 0
+  claim @is_whole() and @keeps_lines(old self, block, block) and @keeps_totals(old self)
+  claim @layout.lines[block] == 0
+    and @layout.has_grown(old @layout, -1, -(old @layout).texts[block])
+  claim @layout.gap_at(room_start) == (old @layout).end_of_room(block) - room_start
+
+  proof look_around(@layout, block)
+  size = @block_size(block)
   start: Start = block - @free_size_before(block)
   end: End = block + size + @free_size_after(block + size)
-  @make_free(start, end, @dequeue_neighbors(start, block, block + size, end))
+  @make_free(start, end, @vacate(start, block, block + size, end))
+  proof totals_fit(@layout)
   @add_to(free_bytes_at, size)
   @unindex_line(block, end)
 }
@@ -149,6 +193,32 @@ inline fn Arena.make_line(
   text_size: TextSize,
   at_front: Bool,
 ) -> Int {
+  spec all = old @queues.all
+  proved require @is_sound(),
+    is_block(start, end),
+    @layout.has_hole(start, end),
+    text_size + 4 <= end - start
+  proved require end - start == block_size_for(text_size) or not @layout.is_free(end)
+  claim @is_sound() and @layout.is_covered() and @keeps_lines(old self, 0, start)
+  claim @layout.lines[start] == result
+    and @layout.has_line(start, text_size)
+    and start + result <= end
+  claim @layout.has_grown(old @layout, 1, text_size)
+  claim @layout.free_bytes() == (old @layout).free_bytes() + end - start - result
+  claim identical(
+    @queues.all,
+    if start + result < end {
+      all.with_block(start + result, all.place_for(at_front))
+    } else {
+      all
+    },
+  )
+  claim every at in 0..capacity {
+    if large_size_at <= at < own_block_size or start + 2 <= at < start + 2 + text_size {
+      @bytes[at] == (old @bytes)[at]
+    }
+  }
+
   var size = block_size_for(text_size)
   if end - start - size >= min_block_size {
     @make_free(start + size, end, at_front)
@@ -161,37 +231,96 @@ inline fn Arena.make_line(
 }
 
 inline fn Arena.tag_line(edit self, block: Start, block_size: BlockSize, text_size: TextSize) {
+  spec end = block + block_size
+  proved require @is_sound(),
+    is_block(block, end),
+    @layout.is_vacant(block, end),
+    suits(block_size, text_size)
+  claim @is_sound() and identical(@layout, (old @layout).with_line(block, end, text_size))
+  claim @layout.has_grown(old @layout, 1, text_size)
+    and @layout.free_bytes() == (old @layout).free_bytes()
+  claim every at in 0..capacity {
+    block <= at < block + 2 or block + 2 + text_size <= at < end or @bytes[at] == (old @bytes)[at]
+  }
+
+  spec before = self
   padding = block_size - 2 * tag_size - text_size
   is_padded = padding > 0
 
   // With no padding, the count goes where the tag is about to, which saves a branch.
   @bytes[block + block_size - tag_size - Int(is_padded)] = u8(padding)
   @set_tags(block, block_size, Tag.used(block_size, is_padded))
+  proof {
+    writing_spare_bytes(before, @bytes)
+    tagging_a_line(self, block, end, text_size)
+  }
+
+  @layout = proof_only(@layout.with_line(block, end, text_size))
 }
 
 inline fn Arena.make_free(edit self, start: Start, end: End, at_front: Bool) {
+  spec all = old @queues.all
+  proved require @is_sound(), @layout.can_be_gap(start, end)
+  claim @is_sound() and identical(@layout, (old @layout).with_gap(start, end))
+  claim identical(@queues.all, all.with_block(start, all.place_for(at_front)))
+  claim @layout.has_grown(old @layout, 0, 0)
+    and @layout.free_bytes() == (old @layout).free_bytes() + end - start
+  claim @layout.differ_in_gaps(old @bytes, @bytes, large_size_at)
+
+  spec before = self
   @set_tags(start, end - start, Tag.free(end - start))
+  proof {
+    writing_spare_bytes(before, @bytes)
+    adding_a_gap(@layout, start, end)
+  }
+
   @enqueue(start, end - start, at_front)
 }
 
 // Every line has some block before it, since the heap's own comes first.
-inline fn Arena.free_size_before(self, block: Start) -> Int { @tag(block - tag_size).free_size() }
+inline fn Arena.free_size_before(self, block: Start) -> Int {
+  proved require @is_whole(), @layout.lines[block] > 0
+  claim block - result == @layout.start_of_room(block)
+
+  proof read_tag_before(self, block)
+  @tag(block - tag_size).free_size()
+}
 
 inline fn Arena.free_size_after(self, end: End) -> Int {
+  proved require @is_intact(), end == capacity or @layout.size(end) > 0
+  claim result == @layout.gap_at(end)
+
+  proof if end < capacity { read_tags(self, end) }
   if end == capacity { 0 } else { @tag(end).free_size() }
 }
 
-// Takes the free blocks at start..block and block_end..end out of the queue, where they aren't
-// empty, and returns whether one was at its front.
-inline fn Arena.dequeue_neighbors(
-  edit self,
-  start: Start,
-  block: Start,
-  block_end: End,
-  end: End,
-) -> Bool {
+// Gives up a line's block. Takes the free blocks at start..block and block_end..end out of the
+// queue, where they aren't empty, and returns whether one was at its front.
+inline fn Arena.vacate(edit self, start: Start, block: Start, block_end: End, end: End) -> Bool {
+  proved require @is_whole(), @layout.lines[block] > 0, block_end == block + @layout.lines[block]
+  proved require start == block or start == @layout.start_of_room(block)
+  proved require end == block_end or end == @layout.end_of_room(block)
+  claim @is_sound() and @layout.has_cleared(old @layout, start, end)
+  claim @layout.has_grown(old @layout, -1, -(old @layout).texts[block])
+  claim @layout.free_bytes() == (old @layout).free_bytes() - (block - start) - (end - block_end)
+  claim (old @layout).differ_in_gaps(old @bytes, @bytes, large_size_at)
+
+  proof {
+    look_around(@layout, block)
+    look_at(@layout, block)
+  }
+
+  proof if start < block {
+    look_at(@layout, start)
+    removing_a_gap(@layout, start)
+  }
+
+  proof if block_end < end { look_at(@layout, block_end) }
   was_before = start < block and @dequeue(start, block - start)
+  proof if block_end < end { removing_a_gap(@layout, block_end) }
   was_after = block_end < end and @dequeue(block_end, end - block_end)
+  proof dropping_a_line(self, block)
+  @layout = proof_only(@layout.without_line(block))
   was_before | was_after
 }
 
@@ -225,6 +354,13 @@ inline fn Arena.tag(self, at: Int) -> Tag {
 }
 
 inline fn Arena.set_tags(edit self, block: Start, size: BlockSize, both: Tag) {
+  claim has_tags(@bytes, block, size, Int(both.bits) - size)
+  claim every at in 0..capacity {
+    block <= at < block + 2
+      or block + size - 2 <= at < block + size
+      or @bytes[at] == (old @bytes)[at]
+  }
+
   @bytes.store_le16(block, both.bits)
   @bytes.store_le16(block + size - tag_size, both.bits)
 }

@@ -3,7 +3,14 @@
 
 pub module
 
-part arena, free_queue, line_index, proofs/layout, proofs/ring, proofs/index, proofs/soundness
+part arena
+part free_queue
+part line_index
+part proofs/layout
+part proofs/ring
+part proofs/index
+part proofs/soundness
+part proofs/changes
 
 import ./tag { BlockSize, Tag, alignment, block_size_for, min_block_size, tag_size }
 

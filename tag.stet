@@ -24,6 +24,7 @@ pub fn Tag.from_bits(bits: u16) -> Tag { Tag { bits } }
 
 pub fn Tag.free(size: BlockSize) -> Tag {
   claim result.size() == size and result.is_free()
+  claim Int(result.bits) == size
 
   Tag { bits: u16(size) }
 }
@@ -31,6 +32,7 @@ pub fn Tag.free(size: BlockSize) -> Tag {
 // A padded block's text doesn't fill it, and the last byte of its padding says how many are spare.
 pub fn Tag.used(size: BlockSize, is_padded: Bool) -> Tag {
   claim result.size() == size and not result.is_free() and result.is_padded() == is_padded
+  claim Int(result.bits) == size + if is_padded { 3 } else { 1 }
 
   Tag { bits: u16(size) | used_bit | (u16(Int(is_padded)) * padded_bit) }
 }

@@ -1,0 +1,182 @@
+// What each change to the blocks does to the lines and the gaps.
+
+part of lineheap
+
+// The size of the gap that starts here, or 0.
+spec fn Layout.gap_at(self, at: Int) -> Int {
+  if 0 <= at < capacity { @gaps[at] } else { 0 }
+}
+
+// Where a line's block would end if it took any gap just after it.
+spec fn Layout.end_of_room(self, block: Int) -> Int {
+  require 0 <= block < capacity
+
+  block + @lines[block] + @gap_at(block + @lines[block])
+}
+
+// Where it would start if it took any gap just before it.
+spec fn Layout.start_of_room(self, block: Int) -> Int {
+  if @is_free(block - 1) { @owners[block - 1] } else { block }
+}
+
+// Apart from any at these two offsets, there are the same lines, with the same bytes.
+spec fn Arena.keeps_lines(self, before: Arena, gone: Int, made: Int) -> Bool {
+  (every block in 0..capacity {
+    block == gone
+      or block == made
+      or (@layout.lines[block] == before.layout.lines[block]
+        and @layout.texts[block] == before.layout.texts[block])
+  })
+    and (every at in 0..capacity {
+      owner = before.layout.owners[at]
+      if 0 < owner < capacity and owner != gone and before.layout.lines[owner] > 0 {
+        @layout.owners[at] == owner and @bytes[at] == before.bytes[at]
+      }
+    })
+}
+
+// The totals of lines and text are as they were written, whatever has become of the lines.
+spec fn Arena.keeps_totals(self, before: Arena) -> Bool {
+  word_at(@bytes, line_count_at) == word_at(before.bytes, line_count_at)
+    and word_at(@bytes, text_bytes_at) == word_at(before.bytes, text_bytes_at)
+}
+
+spec fn Layout.has_grown(self, before: Layout, lines: Int, text_bytes: Int) -> Bool {
+  @line_count() == before.line_count() + lines and @text_bytes() == before.text_bytes() + text_bytes
+}
+
+// The line at `made` starts with the bytes that the one at `gone` did.
+spec fn Arena.keeps_text(self, before: Arena, gone: Int, made: Int, size: Int) -> Bool {
+  0 <= size
+    and 0 <= gone <= capacity - 2 - size
+    and 0 <= made <= capacity - 2 - size
+    and @bytes[made + 2..made + 2 + size] == before.bytes[gone + 2..gone + 2 + size]
+}
+
+// A line's room is the line and its free neighbors, and other lines bound it.
+proof fn look_around(layout: Layout, block: Int) {
+  require layout.is_consistent(),
+    layout.is_covered(),
+    0 <= block < capacity,
+    layout.lines[block] > 0
+
+  spec start = layout.start_of_room(block)
+  spec block_end = block + layout.lines[block]
+  spec end = layout.end_of_room(block)
+  claim is_block(block, block_end) and is_block(start, end) and start <= block and block_end <= end
+  claim layout.has_line(block, layout.texts[block]) and layout.gaps[block] == 0
+  claim start == block or layout.gaps[start] == block - start
+  claim not layout.is_free(start - 1) and not layout.is_free(end)
+  claim block_end == capacity or layout.size(block_end) > 0
+  claim end == capacity or layout.lines[end] > 0
+  claim every other in start..end { other == block or layout.lines[other] == 0 }
+
+  look_at(layout, block)
+  step_over(layout, block)
+  if start < block {
+    look_at(layout, start)
+    step_over(layout, start)
+  }
+
+  if block_end < end {
+    look_at(layout, block_end)
+    step_over(layout, block_end)
+  }
+
+  if end < capacity { look_at(layout, end) }
+  if layout.is_free(start - 1) { step_over(layout, layout.owners[start - 1]) }
+}
+
+// The tag just before a line is that of the block before it.
+proof fn read_tag_before(arena: Arena, block: Int) {
+  require arena.is_intact(),
+    arena.layout.is_covered(),
+    0 <= block < capacity,
+    arena.layout.lines[block] > 0
+
+  spec bits = word_at(arena.bytes, block - 2)
+  claim block >= own_block_size
+  claim if arena.layout.is_free(block - 1) {
+    bits % 4 == 0 and arena.layout.start_of_room(block) == block - bits
+  } else {
+    bits % 2 == 1
+  }
+
+  look_at(arena.layout, block)
+  if block > own_block_size {
+    owner = arena.layout.owners[block - 1]
+    read_tags(arena, owner)
+    step_over(arena.layout, owner)
+  }
+}
+
+// Vacant bytes that have a line's tags can be taken for one.
+proof fn tagging_a_line(arena: Arena, start: Int, end: Int, text_size: Int) {
+  require arena.is_sound(), is_block(start, end), arena.layout.is_vacant(start, end)
+  require suits(end - start, text_size), has_line_tags(arena.bytes, start, end - start, text_size)
+
+  spec layout = arena.layout.with_line(start, end, text_size)
+  claim Arena { ..arena, layout }.is_sound()
+  claim layout.has_grown(arena.layout, 1, text_size)
+    and layout.free_bytes() == arena.layout.free_bytes()
+
+  adding_a_line(arena.layout, start, end, text_size)
+  vacant_has_no_block(arena.layout, start, end)
+  prove every block in 0..capacity { layout.is_tagged_at(arena.bytes, block) } by {
+    prove arena.layout.is_tagged_at(arena.bytes, block)
+  }
+}
+
+proof fn dropping_a_line(arena: Arena, line: Int) {
+  require arena.is_sound(), 0 <= line < capacity, arena.layout.lines[line] > 0
+
+  spec layout = arena.layout.without_line(line)
+  claim Arena { ..arena, layout }.is_sound()
+  claim layout.has_grown(arena.layout, -1, -arena.layout.texts[line])
+    and layout.free_bytes() == arena.layout.free_bytes()
+
+  removing_a_line(arena.layout, line)
+  prove every block in 0..capacity { layout.is_tagged_at(arena.bytes, block) } by {
+    prove arena.layout.is_tagged_at(arena.bytes, block)
+  }
+}
+
+// All the blocks in start..end are gone, and the others are as they were.
+spec fn Layout.has_cleared(self, before: Layout, start: Int, end: Int) -> Bool {
+  every at in 0..capacity {
+    if start <= at < end {
+      @owners[at] == 0 and @lines[at] == 0 and @gaps[at] == 0 and @texts[at] == 0
+    } else {
+      @owners[at] == before.owners[at]
+        and @lines[at] == before.lines[at]
+        and @gaps[at] == before.gaps[at]
+        and @texts[at] == before.texts[at]
+    }
+  }
+}
+
+// There's a new line at the start of the first gap in the queue that it fitted.
+spec fn Arena.has_placed(self, before: Arena, block: Int, text_size: Int) -> Bool {
+  before.layout.is_first_fit(before.queues.all, block, text_size + 4)
+    and before.layout.lines[block] == 0
+    and @layout.has_line(block, text_size)
+    and @keeps_lines(before, 0, block)
+    and @has_resumed(before, block)
+}
+
+// The queue starts with what's left of the gap that was at this offset, if anything is. Then come
+// the gaps that were after it, and last those that were before it.
+spec fn Arena.has_resumed(self, before: Arena, block: Int) -> Bool {
+  require 0 <= block < capacity
+
+  others = before.queues.all.turned_to(block).without(block)
+  rest = block + @layout.lines[block]
+  identical(
+    @queues.all,
+    if 0 <= rest < block + before.layout.gaps[block] and rest < capacity {
+      others.with_block(rest, 1)
+    } else {
+      others
+    },
+  )
+}
