@@ -107,62 +107,145 @@ fn Arena.place(edit self, text_size: TextSize) -> Start? {
 // Gives a line a new size, and returns where it now is. Any new bytes are left for the caller to
 // write.
 inline fn Arena.refit(edit self, block: Start, old_size: TextSize, text_size: Size) -> Start? {
-  claim if result is none { @bytes == old @bytes and text_size > old_size }
+  spec layout = old @layout
+  proved require @is_valid(), @layout.has_line(block, old_size)
+  claim if result is some(start) {
+    @is_valid()
+      and @has_refitted(old self, block, start, text_size)
+      and (start == block) == layout.fits_in_place(block, text_size)
+  } else {
+    identical(self, old self)
+      and text_size > old_size
+      and not layout.fits_anywhere(block, text_size)
+  }
 
+  proof look_around(@layout, block)
   if text_size > max_line_size { return none }
 
   // Most keystrokes only change the padding.
   var start: Start = block
-  block_size = @tag(block).size()
+  block_size = @block_size(block)
   if 0 <= block_size - 2 * tag_size - text_size < alignment {
-    @tag_line(block, block_size, text_size)
+    @repad(block, block_size, text_size)
   } else if not @resize_in_place(block, text_size) {
     start = try @relocate(block, old_size, text_size)
   }
 
+  proof totals_fit(@layout)
   @add_to(text_bytes_at, text_size - old_size)
   @set_latest(start, u16(text_size))
   start
 }
 
+// Changes the size of a line's text, and not of its block.
+inline fn Arena.repad(edit self, block: Start, block_size: BlockSize, text_size: TextSize) {
+  proved require @is_whole(), @layout.lines[block] == block_size, suits(block_size, text_size)
+  claim @has_resized(old self, block, block, text_size)
+
+  proof {
+    look_around(@layout, block)
+    look_at(@layout, block)
+    dropping_a_line(self, block)
+  }
+
+  @layout = proof_only(@layout.without_line(block))
+  @tag_line(block, block_size, text_size)
+}
+
 // Moves the boundary between a line and any free space after it. Returns false if there's too
 // little.
 fn Arena.resize_in_place(edit self, block: Start, text_size: TextSize) -> Bool {
-  claim result or @bytes == old @bytes
+  proved require @is_whole(), @layout.lines[block] > 0
+  claim result == (old @layout).fits_in_place(block, text_size)
+  claim if result {
+    @has_resized(old self, block, block, text_size)
+  } else {
+    identical(self, old self)
+  }
 
-  size = @tag(block).size()
+  proof {
+    look_around(@layout, block)
+    look_at(@layout, block)
+  }
+
+  size = @block_size(block)
   needed = block_size_for(text_size)
   after = if needed == size { 0 } else { @free_size_after(block + size) }
   if needed > size + after { return false }
 
-  was_at_front = after > 0 and @dequeue(block + size, after)
-  @add_to(free_bytes_at, size - @make_line(block, block + size + after, text_size, was_at_front))
+  was_at_front = @vacate(block, block, block + size, block + size + after)
+  taken = @make_line(block, block + size + after, text_size, was_at_front)
+  proof totals_fit(@layout)
+  @add_to(free_bytes_at, size - taken)
   true
 }
 
 // Moves a line that can't grow where it is, and returns where it now is.
 fn Arena.relocate(edit self, block: Start, old_size: TextSize, text_size: TextSize) -> Start? {
-  require text_size > old_size  // All of the old text is copied.
-  claim if result is none { @bytes == old @bytes }
+  proved require @is_whole(),
+    @layout.has_line(block, old_size),
+    not @layout.fits_in_place(block, text_size)
+  claim if result is some(moved) {
+    moved != block and @has_resized(old self, block, moved, text_size)
+  } else {
+    identical(self, old self) and not @layout.fits_anywhere(block, text_size)
+  }
 
   // Sliding back needs no search, and works even if no free block could hold the line by itself.
-  // The text may land on the links of the block before it, so that leaves the queue first.
-  size = @tag(block).size()
+  proof {
+    look_around(@layout, block)
+    look_at(@layout, block)
+  }
+
+  size = @block_size(block)
   start: Start = block - @free_size_before(block)
   end: End = block + size + @free_size_after(block + size)
   if start + block_size_for(text_size) <= end {
-    was_at_front = @vacate(start, block, block + size, end)
-    @bytes.copy_items(block + tag_size, start + tag_size, old_size)
-    @add_to(free_bytes_at, size - @make_line(start, end, text_size, was_at_front))
-    @unindex_line(block, end)
-    @index_line(start)
+    @slide_back(start, block, size, end, old_size, text_size)
     return start
   }
 
   moved = try @place(text_size)
+  spec placed = self
+  proof look_at(@layout, moved)
   @bytes.copy_items(block + tag_size, moved + tag_size, old_size)
+  proof writing_text(placed, @bytes, moved)
+  prove @keeps_text(old self, block, moved, old_size)
   @release(block)
   moved
+}
+
+// Moves a line to the start of the free block before it.
+inline fn Arena.slide_back(
+  edit self,
+  start: Start,
+  block: Start,
+  size: Int,
+  end: End,
+  old_size: TextSize,
+  text_size: TextSize,
+) {
+  proved require @is_whole(), @layout.has_line(block, old_size), size == @layout.lines[block]
+  proved require start == @layout.start_of_room(block), end == @layout.end_of_room(block)
+  proved require start < block, old_size < text_size <= end - start - 4
+  claim @has_resized(old self, block, start, text_size)
+
+  // The text may land on the links of the block before it, so that leaves the queue first.
+  proof {
+    look_around(@layout, block)
+    look_at(@layout, block)
+  }
+
+  was_at_front = @vacate(start, block, block + size, end)
+  @unindex_line(block, end)
+  spec vacated = self
+  @bytes.copy_items(block + tag_size, start + tag_size, old_size)
+  proof writing_spare_bytes(vacated, @bytes)
+  prove @keeps_text(old self, block, start, old_size)
+  taken = @make_line(start, end, text_size, was_at_front)
+  proof totals_fit(@layout)
+  @add_to(free_bytes_at, size - taken)
+  @index_line(start)
 }
 
 fn Arena.release(edit self, block: Start) {
@@ -331,7 +414,6 @@ inline fn Arena.text_at(self, block: End, size: TextSize) -> edit [u8] {
 inline fn Arena.block_size(self, block: Int) -> Int {
   proved require @is_intact(), 0 <= block < capacity, @layout.size(block) > 0
   claim result == @layout.size(block) and is_block(block, block + result)
-  claim @layout.lines[block] == 0 or @layout.gaps[block] == 0
 
   proof read_tags(self, block)
   @tag(block).size()

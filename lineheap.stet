@@ -24,6 +24,9 @@ pub const max_line_size: Int = capacity - own_block_size - 2 * tag_size
 pub type Offset = distinct u16
 
 pub type LineHeap { arena: Arena }
+  // The blocks cover the array, no two free ones sit side by side, and all the bookkeeping agrees
+  // with them (proofs/soundness.stet).
+  claim @arena.is_valid()
 
 // No free space could hold a line of this size. The call has changed nothing.
 pub data NoRoom { size: Size }
@@ -48,7 +51,9 @@ pub fn LineHeap.add(edit self, text: [u8]) -> Offset fails NoRoom {
   claim never allocates
 
   block = @arena.new_line(text.size) else fail NoRoom { size: text.size }
+  spec placed = @arena
   @arena.text_at(block, text.size).copy_from(text)
+  proof writing_text(placed, @arena.bytes, block)
   Offset(u16(block))
 }
 
@@ -58,7 +63,9 @@ pub fn LineHeap.allocate(edit self, size: Size) -> Offset fails NoRoom {
   claim never allocates
 
   block = @arena.new_line(size) else fail NoRoom { size }
+  spec placed = @arena
   @arena.text_at(block, size).fill(0)
+  proof writing_text(placed, @arena.bytes, block)
   Offset(u16(block))
 }
 
@@ -79,7 +86,9 @@ pub fn LineHeap.resize(edit self, edit line: Offset, size: Size) fails NoRoom {
   old_block = Int(line)
   old_size = @arena.checked_size(line)
   block = @arena.refit(old_block, old_size, size) else fail NoRoom { size }
+  spec refitted = @arena
   if size > old_size { @arena.text_at(block, size)[old_size..].fill(0) }
+  proof writing_text(refitted, @arena.bytes, block)
 
   line = Offset(u16(block))
 }
@@ -104,10 +113,13 @@ pub inline fn LineHeap.splice(edit self, edit line: Offset, from: Int, to: Int, 
     @arena.text_at(old_block, old_size).copy_items(to, tail_to, tail_size)
   }
 
+  proof writing_text(old @arena, @arena.bytes, old_block)
   block = @arena.refit(old_block, old_size, size) else fail NoRoom { size }
+  spec refitted = @arena
   edit bytes = @arena.text_at(block, size)
   if tail_to > to { bytes.copy_items(to, tail_to, tail_size) }
   bytes[from..tail_to].copy_from(text)
+  proof writing_text(refitted, @arena.bytes, block)
   line = Offset(u16(block))
 }
 
@@ -115,9 +127,15 @@ pub inline fn LineHeap.splice(edit self, edit line: Offset, from: Int, to: Int, 
 pub fn LineHeap.free(edit self, line: Offset) {
   claim never allocates
 
-  @arena.add_to(text_bytes_at, -@arena.checked_size(line))
-  @arena.add_to(line_count_at, -1)
+  size = @arena.checked_size(line)
   @arena.release(Int(line))
+  proof {
+    totals_fit(old @arena.layout)
+    totals_fit(@arena.layout)
+  }
+
+  @arena.add_to(text_bytes_at, -size)
+  @arena.add_to(line_count_at, -1)
   @arena.forget_latest()
 }
 

@@ -19,6 +19,19 @@ spec fn Layout.start_of_room(self, block: Int) -> Int {
   if @is_free(block - 1) { @owners[block - 1] } else { block }
 }
 
+spec fn Layout.fits_in_place(self, block: Int, text_size: Int) -> Bool {
+  require 0 <= block < capacity
+
+  text_size + 4 <= @end_of_room(block) - block
+}
+
+// A line of this size would fit in this one's room, or in some gap.
+spec fn Layout.fits_anywhere(self, block: Int, text_size: Int) -> Bool {
+  require 0 <= block < capacity
+
+  text_size + 4 <= @end_of_room(block) - @start_of_room(block) or not @has_gaps_below(text_size + 4)
+}
+
 // Apart from any at these two offsets, there are the same lines, with the same bytes.
 spec fn Arena.keeps_lines(self, before: Arena, gone: Int, made: Int) -> Bool {
   (every block in 0..capacity {
@@ -179,4 +192,55 @@ spec fn Arena.has_resumed(self, before: Arena, block: Int) -> Bool {
       others
     },
   )
+}
+
+// The line at `gone` is now at `made`, with as much of its text as fits its new size.
+spec fn Arena.has_refitted(self, before: Arena, gone: Int, made: Int, text_size: Int) -> Bool {
+  require 0 <= gone < capacity
+
+  @layout.has_line(made, text_size)
+    and @keeps_lines(before, gone, made)
+    and (made == gone or (before.layout.lines[made] == 0 and @layout.lines[gone] == 0))
+    and @keeps_text(before, gone, made, min(text_size, before.layout.texts[gone]))
+    and before.layout.fits_anywhere(gone, text_size)
+}
+
+// The same, before the total of text and the latest line are brought up to date.
+spec fn Arena.has_resized(self, before: Arena, gone: Int, made: Int, text_size: Int) -> Bool {
+  require 0 <= gone < capacity
+
+  @is_whole()
+    and @has_refitted(before, gone, made, text_size)
+    and @keeps_totals(before)
+    and @layout.has_grown(before.layout, 0, text_size - before.layout.texts[gone])
+}
+
+// Whatever is written to a line's text, nothing else changes.
+proof fn writing_text(before: Arena, bytes: [u8; capacity], line: Int) {
+  require before.is_whole(), 0 <= line < capacity, before.layout.lines[line] > 0
+  require differ_within(before.bytes, bytes, line + 2, line + 2 + before.layout.texts[line])
+
+  spec after = Arena { ..before, bytes }
+  claim after.is_whole() and after.keeps_lines(before, line, line)
+  claim if before.is_valid() { after.is_valid() }
+  claim after.keeps_totals(before)
+
+  look_at(before.layout, line)
+  writing_spare_bytes(before, bytes)
+}
+
+// `text` lends a line's bytes to its caller, and so has no place for a step after the write. The
+// `about` line has the prover apply this there.
+proof fn lending_text(before: Arena, after: Arena, line: Int) {
+  about before.is_valid(), after.is_valid(), before.layout.lines[line]
+
+  require before.is_valid(), 0 <= line < capacity, before.layout.lines[line] > 0
+  require identical(after.layout, before.layout),
+    identical(after.queues, before.queues),
+    identical(after.listed, before.listed)
+  require differ_within(before.bytes, after.bytes, line + 2, line + 2 + before.layout.texts[line])
+
+  claim after.is_valid()
+
+  writing_text(before, after.bytes, line)
 }

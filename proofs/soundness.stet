@@ -111,6 +111,7 @@ spec fn Arena.lists_its_lines(self) -> Bool {
 }
 
 spec fn Arena.is_valid(self) -> Bool {
+  opaque
   @is_whole()
     and @has_good_latest()
     and word_at(@bytes, line_count_at) == @layout.line_count()
