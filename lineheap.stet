@@ -43,29 +43,40 @@ pub data Block { offset: Offset, size: Int, kind: BlockKind }
 // longest_fit is the longest line that could be added now, or none if not even an empty one could.
 pub data Usage { lines: Int, text_bytes: Int, free_bytes: Int, longest_fit: Int? }
 
-pub fn LineHeap.new() -> LineHeap { LineHeap { arena: Arena.new() } }
+pub fn LineHeap.new() -> LineHeap {
+  claim every offset: Offset { not result.is_line(offset) }
+  claim result.has_room_for(max_line_size)
+
+  LineHeap { arena: Arena.new() }
+}
 
 // Stores a copy of the text as a new line.
 pub fn LineHeap.add(edit self, text: [u8]) -> Offset fails NoRoom {
-  claim if fails { @arena.bytes == old @arena.bytes }
+  claim succeeds == (old self).has_room_for(text.size)
+  claim if succeeds { @has_added(old self, result, text) }
+  claim if fails { identical(self, old self) }
   claim never allocates
 
   block = @arena.new_line(text.size) else fail NoRoom { size: text.size }
   spec placed = @arena
   @arena.text_at(block, text.size).copy_from(text)
   proof writing_text(placed, @arena.bytes, block)
+  proof keeping_other_lines(old self, @arena, Offset(u16(block)), Offset(u16(block)))
   Offset(u16(block))
 }
 
 // Makes a new line of zeros.
 pub fn LineHeap.allocate(edit self, size: Size) -> Offset fails NoRoom {
-  claim if fails { @arena.bytes == old @arena.bytes }
+  claim succeeds == (old self).has_room_for(size)
+  claim if succeeds { @has_added(old self, result, zeros(size)) }
+  claim if fails { identical(self, old self) }
   claim never allocates
 
   block = @arena.new_line(size) else fail NoRoom { size }
   spec placed = @arena
   @arena.text_at(block, size).fill(0)
   proof writing_text(placed, @arena.bytes, block)
+  proof keeping_other_lines(old self, @arena, Offset(u16(block)), Offset(u16(block)))
   Offset(u16(block))
 }
 
@@ -75,12 +86,21 @@ pub inline fn LineHeap.text(self, line: Offset) -> edit [u8] {
 }
 
 // Whether a line starts at this offset. That's never so of offset 0.
-pub inline fn LineHeap.has(self, line: Offset) -> Bool { @arena.has(line) }
+pub inline fn LineHeap.has(self, line: Offset) -> Bool {
+  claim result == @is_line(line)
+
+  @arena.has(line)
+}
 
 // Cuts a line short, or lengthens it with zeros. If it has to move, `line` is set to its new
 // offset.
 pub fn LineHeap.resize(edit self, edit line: Offset, size: Size) fails NoRoom {
-  claim if fails { @arena.bytes == old @arena.bytes and line == old line }
+  spec before = (old self).text_of(old line)
+  spec after = if size <= before.size { before[..size] } else { before + zeros(size - before.size) }
+  claim succeeds == (old self).has_room_to_resize(old line, size)
+  claim if succeeds { @has_rewritten(old self, old line, line, after) }
+  claim if size <= before.size { succeeds and line == old line }
+  claim if fails { identical(self, old self) and line == old line }
   claim never allocates
 
   old_block = Int(line)
@@ -91,13 +111,24 @@ pub fn LineHeap.resize(edit self, edit line: Offset, size: Size) fails NoRoom {
   proof writing_text(refitted, @arena.bytes, block)
 
   line = Offset(u16(block))
+  proof keeping_other_lines(old self, @arena, old line, line)
 }
 
 // Replaces a line's bytes from..to with other text, which is how to type, delete or paste. If the
 // line has to move, `line` is set to its new offset.
 pub inline fn LineHeap.splice(edit self, edit line: Offset, from: Int, to: Int, text: [u8])
     fails NoRoom {
-  claim if fails { @arena.bytes == old @arena.bytes and line == old line }
+  spec before = (old self).text_of(old line)
+  spec new_size = before.size - (to - from) + text.size
+  claim 0 <= from <= to <= before.size
+  claim succeeds == (old self).has_room_to_resize(old line, new_size)
+  claim if succeeds {
+    0 <= from <= to <= before.size
+      and @has_rewritten(old self, old line, line, before[..from] + text + before[to..])
+  }
+
+  claim if new_size <= before.size { succeeds and line == old line }
+  claim if fails { identical(self, old self) and line == old line }
   claim never allocates
 
   old_block = Int(line)
@@ -121,10 +152,14 @@ pub inline fn LineHeap.splice(edit self, edit line: Offset, from: Int, to: Int, 
   bytes[from..tail_to].copy_from(text)
   proof writing_text(refitted, @arena.bytes, block)
   line = Offset(u16(block))
+  proof keeping_other_lines(old self, @arena, old line, line)
 }
 
 // Frees a line, and merges its block with any free neighbor.
 pub fn LineHeap.free(edit self, line: Offset) {
+  claim (old self).is_line(line) and not @is_line(line)
+  claim @keeps_other_lines(old self, line, line)
+  claim @has_room_for((old self).room_around(line))
   claim never allocates
 
   size = @arena.checked_size(line)
@@ -137,6 +172,7 @@ pub fn LineHeap.free(edit self, line: Offset) {
   @arena.add_to(text_bytes_at, -size)
   @arena.add_to(line_count_at, -1)
   @arena.forget_latest()
+  proof keeping_other_lines(old self, @arena, line, line)
 }
 
 // Lists every block, in order of offset.
@@ -163,3 +199,72 @@ pub fn LineHeap.usage(self) -> Usage {
     longest_fit: @arena.largest_free().map(size => size - 2 * tag_size),
   }
 }
+
+// The claims above are written in these terms, which are never compiled.
+
+pub spec fn LineHeap.is_line(self, offset: Offset) -> Bool { @arena.layout.lines[Int(offset)] > 0 }
+
+// The bytes that `text` returns.
+pub spec fn LineHeap.text_of(self, line: Offset) -> [u8] {
+  start = Int(line) + tag_size
+  end = start + @arena.layout.texts[Int(line)]
+  if start <= end <= capacity { @arena.bytes[start..end] } else { [] }
+}
+
+// Whether some free block could hold a line of this size, with its tags.
+pub spec fn LineHeap.has_room_for(self, size: Int) -> Bool {
+  any gap in 0..capacity { @arena.layout.gaps[gap] >= size + 4 }
+}
+
+// The longest that a line could be in its own block and any free one just after it.
+pub spec fn LineHeap.room_in_place(self, line: Offset) -> Int {
+  @arena.layout.end_of_room(Int(line)) - Int(line) - 4
+}
+
+// The same, with any free block just before it too.
+pub spec fn LineHeap.room_around(self, line: Offset) -> Int {
+  @arena.layout.end_of_room(Int(line)) - @arena.layout.start_of_room(Int(line)) - 4
+}
+
+pub spec fn LineHeap.has_room_to_resize(self, line: Offset, size: Int) -> Bool {
+  @is_line(line) and (size <= @room_around(line) or @has_room_for(size))
+}
+
+// Apart from these two offsets, the same ones are lines, and have the same text.
+pub spec fn LineHeap.keeps_other_lines(self, before: LineHeap, gone: Offset, made: Offset) -> Bool {
+  every other: Offset {
+    if other != gone and other != made {
+      @is_line(other) == before.is_line(other) and @text_of(other) == before.text_of(other)
+    }
+  }
+}
+
+// There's one more line. It took the first free block in the queue that it fitted, and the next
+// search starts from there.
+pub spec fn LineHeap.has_added(self, before: LineHeap, line: Offset, text: [u8]) -> Bool {
+  not before.is_line(line)
+    and @is_line(line)
+    and @text_of(line) == text
+    and @keeps_other_lines(before, line, line)
+    and before.arena.layout.is_first_fit(before.arena.queues.all, Int(line), text.size + 4)
+    and @arena.has_resumed(before.arena, Int(line))
+}
+
+// The line that was at `gone` is at `made`, with this text. It moved only if it had to, and not
+// onto another line.
+pub spec fn LineHeap.has_rewritten(
+  self,
+  before: LineHeap,
+  gone: Offset,
+  made: Offset,
+  text: [u8],
+) -> Bool {
+  before.is_line(gone)
+    and @is_line(made)
+    and @text_of(made) == text
+    and @keeps_other_lines(before, gone, made)
+    and (made == gone) == (text.size <= before.room_in_place(gone))
+    and (made == gone or (not @is_line(gone) and not before.is_line(made)))
+}
+
+pub spec fn zeros(count: Int) -> [u8] { repeated_byte(0, count) }

@@ -244,3 +244,16 @@ proof fn lending_text(before: Arena, after: Arena, line: Int) {
 
   writing_text(before, after.bytes, line)
 }
+
+proof fn keeping_other_lines(before: LineHeap, after: Arena, gone: Offset, made: Offset) {
+  require after.is_valid(), after.keeps_lines(before.arena, Int(gone), Int(made))
+  require gone == made or before.arena.layout.lines[Int(made)] == 0
+  claim LineHeap { arena: after }.keeps_other_lines(before, gone, made)
+
+  heap = LineHeap { arena: after }
+  prove every other: Offset {
+    if other != gone and other != made { heap.text_of(other) == before.text_of(other) }
+  } by {
+    if before.is_line(other) { look_at(before.arena.layout, Int(other)) }
+  }
+}
