@@ -177,8 +177,35 @@ pub fn LineHeap.free(edit self, line: Offset) {
 
 // Lists every block, in order of offset.
 pub fn LineHeap.blocks(self) -> List<Block> {
+  claim result.size > 1
+    and result[0] == Block { offset: 0, size: own_block_size, kind: :bookkeeping }
+  claim result[result.size - 1].end() == capacity
+  claim every i in 1..result.size { @has_block(result[i]) and result[i].follows(result[i - 1]) }
+
   var blocks = List<Block>(), at = 0
   while at < capacity {
+    invariant if blocks.is_empty() {
+      at == 0
+    } else {
+      own_block_size <= at <= capacity
+        and (at == capacity or @arena.layout.size(at) > 0)
+        and blocks[0] == Block { offset: 0, size: own_block_size, kind: :bookkeeping }
+        and blocks[blocks.size - 1].end() == at
+    }
+
+    invariant every i in 1..blocks.size {
+      @has_block(blocks[i]) and blocks[i].follows(blocks[i - 1])
+    }
+
+    decreases capacity - at
+
+    proof if at == 0 {
+      read_own_tags(@arena)
+    } else {
+      read_tags(@arena, at)
+      step_over(@arena.layout, at)
+    }
+
     found = @arena.tag(at)
     kind: BlockKind = if at == 0 { :bookkeeping } else if found.is_free() { :free } else { :line }
     blocks.push(Block { offset: Offset(u16(at)), size: found.size(), kind })
@@ -190,8 +217,18 @@ pub fn LineHeap.blocks(self) -> List<Block> {
 
 // Says what's in the heap, from running totals and a look at the free blocks.
 pub fn LineHeap.usage(self) -> Usage {
+  spec layout = @arena.layout
+  claim result.lines == layout.lines.count(size => size > 0)
+  claim result.text_bytes == layout.texts.sum() and result.free_bytes == layout.gaps.sum()
+  claim every size: Size {
+    @has_room_for(size) == (size <= (result.longest_fit else -1))
+  }
+
+  // No space is ever lost.
+  claim if result.lines == 0 { result.longest_fit == max_line_size }
   claim never allocates
 
+  proof if @arena.layout.line_count() == 0 { having_no_lines(@arena.layout) }
   Usage {
     lines: @arena.word(line_count_at),
     text_bytes: @arena.word(text_bytes_at),
@@ -265,6 +302,22 @@ pub spec fn LineHeap.has_rewritten(
     and @keeps_other_lines(before, gone, made)
     and (made == gone) == (text.size <= before.room_in_place(gone))
     and (made == gone or (not @is_line(gone) and not before.is_line(made)))
+}
+
+// Whether this is a line's block or a free one, as it says, and of the size that it says.
+pub spec fn LineHeap.has_block(self, block: Block) -> Bool {
+  block.size >= 8 and match block.kind {
+    :line => @arena.layout.lines[Int(block.offset)] == block.size
+    :free => @arena.layout.gaps[Int(block.offset)] == block.size
+    :bookkeeping => false
+  }
+}
+
+pub spec fn Block.end(self) -> Int { Int(@offset) + @size }
+
+// It starts where the other ends, and they aren't both free.
+pub spec fn Block.follows(self, other: Block) -> Bool {
+  Int(@offset) == other.end() and not (@kind == :free and other.kind == :free)
 }
 
 pub spec fn zeros(count: Int) -> [u8] { repeated_byte(0, count) }

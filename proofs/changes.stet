@@ -257,3 +257,14 @@ proof fn keeping_other_lines(before: LineHeap, after: Arena, gone: Offset, made:
     if before.is_line(other) { look_at(before.arena.layout, Int(other)) }
   }
 }
+
+// With no line to part two gaps, there can only be one.
+proof fn having_no_lines(layout: Layout) {
+  require layout.is_consistent(), layout.is_covered(), layout.line_count() == 0
+  claim layout.gaps[own_block_size] == capacity - own_block_size
+  claim layout.has_gaps_below(capacity - own_block_size + 1)
+
+  count_range(layout.lines, size => size > 0)
+  look_at(layout, layout.owners[own_block_size])
+  step_over(layout, own_block_size)
+}

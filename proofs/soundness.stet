@@ -262,6 +262,14 @@ proof fn read_tags(arena: Arena, block: Int) {
   prove layout.is_tagged_at(arena.bytes, block)
 }
 
+// The heap's own block comes first, and another starts where it ends.
+proof fn read_own_tags(arena: Arena) {
+  require arena.is_valid()
+  claim has_tags(arena.bytes, head, own_block_size, 1) and arena.layout.size(own_block_size) > 0
+
+  look_at(arena.layout, arena.layout.owners[own_block_size])
+}
+
 // Vacant bytes that have a gap's tags can be taken for one.
 proof fn tagging_a_gap(arena: Arena, start: Int, end: Int) {
   require arena.is_intact(),

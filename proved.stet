@@ -1,0 +1,62 @@
+// Laws about several calls, and about `text`, which can't have claims of its own. This file is only
+// here for its proofs, and sees the heap as an editor does.
+
+import ./lineheap { LineHeap, NoRoom, Offset }
+
+// `text` returns what the claims call `text_of`.
+pub proof fn text_is_as_claimed(heap: LineHeap, line: Offset) {
+  claim if heap.has(line) { heap.text(line) == heap.text_of(line) }
+}
+
+// Writing to one line in place changes no other.
+pub fn overwrite(edit heap: LineHeap, line: Offset, text: [u8]) {
+  claim heap.is_line(line) and heap.text_of(line) == text
+  claim heap.keeps_other_lines(old heap, line, line)
+
+  if heap.text(line).size != text.size { panic("the text has another size") }
+  heap.text(line).copy_from(text)
+}
+
+pub type Edit =
+  | add(List<u8>)
+  | allocate(Size)
+  | resize(Offset, Size)
+  | splice(Offset, Size, Size, List<u8>)
+  | free(Offset)
+
+// However many other lines come, go, grow or are refused, this one reads back as it did.
+pub fn edit_other_lines(edit heap: LineHeap, kept: Offset, edits: [Edit]) {
+  claim if (old heap).is_line(kept) {
+    heap.is_line(kept) and heap.text_of(kept) == (old heap).text_of(kept)
+  }
+
+  for change in edits {
+    invariant if (old heap).is_line(kept) {
+      heap.is_line(kept) and heap.text_of(kept) == (old heap).text_of(kept)
+    }
+
+    match change {
+      :add(text) => _ = heap.add(text) catch _ { continue }
+      :allocate(size) => _ = heap.allocate(size) catch _ { continue }
+      :resize(other, size) if other != kept => {
+        var line = other
+        heap.resize(edit line, size) catch _ { continue }
+      }
+      :splice(other, from, to, text) if other != kept => {
+        var line = other
+        heap.splice(edit line, from, to, text) catch _ { continue }
+      }
+      :free(other) if other != kept => heap.free(other)
+      else => {}
+    }
+  }
+}
+
+// An editor can always undo the deletion of a line.
+pub fn free_then_add_back(edit heap: LineHeap, line: Offset) -> Offset fails NoRoom {
+  claim succeeds and heap.text_of(result) == (old heap).text_of(line)
+
+  text = copy heap.text(line)
+  heap.free(line)
+  heap.add(text)
+}
