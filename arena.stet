@@ -408,7 +408,15 @@ inline fn Arena.vacate(edit self, start: Start, block: Start, block_end: End, en
 }
 
 inline fn Arena.text_at(self, block: End, size: TextSize) -> edit [u8] {
-  @bytes[block + tag_size..block + tag_size + size]
+  @bytes[block + tag_size..end_of_text(block, size)]
+}
+
+// This guard's proof needs the claims, which a function that lends a place can't use. It mustn't be
+// `inline`, or a program that calls `text` would have to prove it again, and couldn't be released.
+fn end_of_text(block: End, size: TextSize) -> End {
+  proved require block + tag_size + size <= capacity
+
+  block + tag_size + size
 }
 
 inline fn Arena.block_size(self, block: Int) -> Int {
@@ -430,12 +438,14 @@ inline fn Arena.text_size(self, block: Start) -> TextSize {
 }
 
 inline fn Arena.tag(self, at: Int) -> Tag {
+  proved require 0 <= at <= capacity - tag_size
   claim Int(result.bits) == word_at(@bytes, at)
 
   Tag.from_bits(@bytes.load_le16(at))
 }
 
 inline fn Arena.set_tags(edit self, block: Start, size: BlockSize, both: Tag) {
+  proved require block + size <= capacity
   claim has_tags(@bytes, block, size, Int(both.bits) - size)
   claim every at in 0..capacity {
     block <= at < block + 2
@@ -449,12 +459,14 @@ inline fn Arena.set_tags(edit self, block: Start, size: BlockSize, both: Tag) {
 
 // The links and totals are two bytes each.
 inline fn Arena.word(self, at: Int) -> Int {
+  proved require 0 <= at <= capacity - 2
   claim result == word_at(@bytes, at)
 
   Int(@bytes.load_le16(at))
 }
 
 inline fn Arena.set_word(edit self, at: Int, value: Int) {
+  proved require 0 <= at <= capacity - 2, 0 <= value < capacity
   claim word_at(@bytes, at) == value and differ_within(old @bytes, @bytes, at, at + 2)
 
   @bytes.store_le16(at, u16(value))

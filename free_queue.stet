@@ -28,6 +28,10 @@ const blocks_per_large = 24
 // There can't be many blocks of this size, so there's no need to tell larger ones apart.
 const max_large_size = 512
 
+// Item n is how many free blocks have n * alignment bytes.
+type Counts = [Count; max_large_size / alignment + 1]
+type Count = Int where 0 <= it <= capacity
+
 // A large size that no block reaches, for when there are too few to be worth a second queue.
 const none_are_large = capacity - 1
 
@@ -164,7 +168,7 @@ fn Arena.choose_large_blocks(edit self) {
     totals_fit(@layout)
   }
 
-  var counts = [0; max_large_size / alignment + 1], block = @next(all_blocks, head)
+  var counts: Counts = [0; max_large_size / alignment + 1], block = @next(all_blocks, head)
   while block != head {
     invariant all.places[block] >= 0 and counts.sum() == all.count_before(block)
     invariant every count in counts { 0 <= count <= all.count_before(block) }
@@ -215,9 +219,8 @@ fn Arena.queue_large_blocks(edit self, large_size: Int) {
   }
 }
 
-// Takes in smaller and smaller blocks, until there would be too many. counts[n] is how many free
-// blocks have n * alignment bytes.
-fn large_size_for(counts: [Int]) -> Int {
+// Takes in smaller and smaller blocks, until there would be too many.
+fn large_size_for(counts: Counts) -> Int {
   claim min_large_size <= result < capacity
 
   var wanted = counts.sum() / blocks_per_large, size = max_large_size
@@ -225,6 +228,7 @@ fn large_size_for(counts: [Int]) -> Int {
 
   while size > min_large_size {
     invariant min_large_size <= size <= max_large_size and size % alignment == 0
+    invariant wanted >= 0
 
     wanted -= counts[size / alignment]
     if wanted < counts[size / alignment - 1] { break }
@@ -300,7 +304,9 @@ inline fn Arena.unlink(edit self, queue: Queue, block: Start) -> Bool {
 }
 
 inline fn Arena.join(edit self, queue: Queue, first: Start, second: Start) {
-  proved require first % 4 == 0, second % 4 == 0
+  proved require first % 4 == 0,
+    second % 4 == 0,
+    max(first, second) + queue + links_size <= capacity
   claim every block in 0..capacity {
     if block % 4 == 0 {
       next_in(@bytes, queue, block)
@@ -318,6 +324,15 @@ inline fn Arena.join(edit self, queue: Queue, first: Start, second: Start) {
   @set_word(second + queue + 2, first)
 }
 
-inline fn Arena.next(self, queue: Queue, block: Start) -> Start { @word(block + queue) }
+inline fn Arena.next(self, queue: Queue, block: Start) -> Start {
+  proved require next_in(@bytes, queue, block) <= capacity - min_block_size
 
-inline fn Arena.previous(self, queue: Queue, block: Start) -> Start { @word(block + queue + 2) }
+  @word(block + queue)
+}
+
+inline fn Arena.previous(self, queue: Queue, block: Start) -> Start {
+  proved require block + queue + links_size <= capacity,
+    previous_in(@bytes, queue, block) <= capacity - min_block_size
+
+  @word(block + queue + 2)
+}
