@@ -174,7 +174,15 @@ fn Arena.resize_in_place(edit self, block: Start, text_size: TextSize) -> Bool {
   if needed > size + after { return false }
 
   was_at_front = @vacate(block, block, block + size, block + size + after)
+  proof follow_links(@queues.all, @bytes, all_blocks, head)
   taken = @make_line(block, block + size + after, text_size, was_at_front)
+  prove @keeps_front(old self) by {
+    front = next_in(old @bytes, all_blocks, head)
+    follow_links(old @queues.all, old @bytes, all_blocks, head)
+    if front != head { look_at(old @layout, front) }
+    cases was_at_front
+  }
+
   proof totals_fit(@layout)
   @add_to(free_bytes_at, size - taken)
   true
@@ -254,6 +262,7 @@ fn Arena.release(edit self, block: Start) {
   claim @is_whole() and @keeps_lines(old self, block, block) and @keeps_totals(old self)
   claim @layout.lines[block] == 0
     and @layout.has_grown(old @layout, -1, -(old @layout).texts[block])
+  claim @keeps_front(old self)
   claim @layout.gap_at(room_start) == (old @layout).end_of_room(block) - room_start
 
   proof look_around(@layout, block)
@@ -288,6 +297,17 @@ inline fn Arena.make_line(
     and start + result <= end
   claim @layout.has_grown(old @layout, 1, text_size)
   claim @layout.free_bytes() == (old @layout).free_bytes() + end - start - result
+  claim every at in 0..capacity {
+    @layout.owners[at]
+      == if not start <= at < end {
+        (old @layout).owners[at]
+      } else if at < start + result {
+        start
+      } else {
+        start + result
+      }
+  }
+
   claim identical(
     @queues.all,
     if start + result < end {
@@ -387,6 +407,7 @@ inline fn Arena.vacate(edit self, start: Start, block: Start, block_end: End, en
   claim @layout.has_grown(old @layout, -1, -(old @layout).texts[block])
   claim @layout.free_bytes() == (old @layout).free_bytes() - (block - start) - (end - block_end)
   claim (old @layout).differ_in_gaps(old @bytes, @bytes, large_size_at)
+  claim @queues.all.keeps_front_outside(old @queues.all, start, end, result)
 
   proof {
     look_around(@layout, block)

@@ -163,6 +163,7 @@ pub fn LineHeap.free(edit self, line: Offset) {
   claim (old self).is_line(line) and not @is_line(line)
   claim @keeps_other_lines(old self, line, line)
   claim @has_room_for((old self).room_around(line))
+  claim @arena.keeps_front(old @arena)
   claim never allocates
 
   size = @arena.checked_size(line)
@@ -304,7 +305,13 @@ pub spec fn LineHeap.has_rewritten(
     and @text_of(made) == text
     and @keeps_other_lines(before, gone, made)
     and (made == gone) == (text.size <= before.room_in_place(gone))
-    and (made == gone or (not @is_line(gone) and not before.is_line(made)))
+    and if made == gone {
+      @arena.keeps_front(before.arena)
+    } else {
+      not @is_line(gone)
+        and not before.is_line(made)
+        and before.arena.would_move_to(Int(gone), Int(made), text.size)
+    }
 }
 
 // Whether this is a line's block or a free one, as it says, and of the size that it says.

@@ -203,6 +203,11 @@ spec fn Arena.has_refitted(self, before: Arena, gone: Int, made: Int, text_size:
     and (made == gone or (before.layout.lines[made] == 0 and @layout.lines[gone] == 0))
     and @keeps_text(before, gone, made, min(text_size, before.layout.texts[gone]))
     and before.layout.fits_anywhere(gone, text_size)
+    and if made == gone {
+      @keeps_front(before)
+    } else {
+      before.would_move_to(gone, made, text_size)
+    }
 }
 
 // The same, before the total of text and the latest line are brought up to date.
@@ -267,4 +272,43 @@ proof fn having_no_lines(layout: Layout) {
   count_range(layout.lines, size => size > 0)
   look_at(layout, layout.owners[own_block_size])
   step_over(layout, own_block_size)
+}
+
+// The next search starts with the same gap, or with what that has merged into or shrunk to. A gap
+// is followed by its last byte, since a line that grows takes from its start.
+spec fn Arena.keeps_front(self, before: Arena) -> Bool {
+  every gap in 0..capacity {
+    last = gap + before.layout.gaps[gap] - 1
+    if before.queues.all.places[gap] == 1 and @layout.is_free(last) {
+      @queues.all.places[@layout.owners[last]] == 1
+    }
+  }
+}
+
+// A line that can't grow where it is slides back if it can, or else takes the first gap that fits.
+spec fn Arena.would_move_to(self, block: Int, moved: Int, text_size: Int) -> Bool {
+  require 0 <= block < capacity
+
+  start = @layout.start_of_room(block)
+  if text_size + 4 <= @layout.end_of_room(block) - start {
+    moved == start
+  } else {
+    @layout.is_first_fit(@queues.all, moved, text_size + 4)
+  }
+}
+
+// The blocks that are gone from the queue are those in start..end, and this says whether the one at
+// its front was among them. If not, it's still there.
+spec fn Ring.keeps_front_outside(
+  self,
+  before: Ring,
+  start: Int,
+  end: Int,
+  was_inside: Bool,
+) -> Bool {
+  every gap in 0..capacity {
+    if before.places[gap] == 1 {
+      was_inside == (start <= gap < end) and (was_inside or @places[gap] == 1)
+    }
+  }
 }
