@@ -1,0 +1,37 @@
+#!/bin/sh
+# Adds the package to a new program, as an editor's author would, and releases that.
+#
+# Some of the heap's code is expanded in its caller. If a guard there needs the heap's claims, this
+# package's own proofs still pass, but no program that uses it can be released.
+set -eu
+
+package=$PWD
+program=$(mktemp -d)
+trap 'rm -rf "$program"' EXIT
+cd "$program"
+cp "$package/package.stet" .
+mkdir src
+cat > src/main.stet <<'END'
+import you/lineheap { LineHeap }
+
+fn main() {
+  var heap = LineHeap.new()
+  var line = heap.add("Hello world")
+  below = heap.allocate(3)
+  heap.splice(edit line, 5, 5, ", wide")
+  heap.resize(edit line, 11)
+  heap.text(line)[0] = 'J'
+  heap.free(below)
+  text = heap.text(line).utf8_lossy()
+  Console.print("{text} {heap.has(below)} {heap.usage().lines} {heap.blocks().size}")
+}
+END
+
+fail() { echo "$1" >&2; exit 1; }
+
+added=$(stet add "$package" you/lineheap 2>&1) || fail "$added"
+case $added in *"unproved guard"* | *"may not terminate"*) fail "$added" ;; esac
+
+stet release
+printed=$(out/main)
+[ "$printed" = "Jello, wide false 1 4" ] || fail "it printed: $printed"
