@@ -144,7 +144,6 @@ inline fn Arena.repad(edit self, block: Start, block_size: BlockSize, text_size:
 
   proof {
     look_around(@layout, block)
-    look_at(@layout, block)
     dropping_a_line(self, block)
   }
 
@@ -163,26 +162,16 @@ fn Arena.resize_in_place(edit self, block: Start, text_size: TextSize) -> Bool {
     identical(self, old self)
   }
 
-  proof {
-    look_around(@layout, block)
-    look_at(@layout, block)
-  }
-
+  proof look_around(@layout, block)
   size = @block_size(block)
   needed = block_size_for(text_size)
   after = if needed == size { 0 } else { @free_size_after(block + size) }
   if needed > size + after { return false }
 
   was_at_front = @vacate(block, block, block + size, block + size + after)
-  proof follow_links(@queues.all, @bytes, all_blocks, head)
+  spec vacated = self
   taken = @make_line(block, block + size + after, text_size, was_at_front)
-  prove @keeps_front(old self) by {
-    front = next_in(old @bytes, all_blocks, head)
-    follow_links(old @queues.all, old @bytes, all_blocks, head)
-    if front != head { look_at(old @layout, front) }
-    cases was_at_front
-  }
-
+  proof refilling(old self, vacated, self, block, block + taken, block + size + after, was_at_front)
   proof totals_fit(@layout)
   @add_to(free_bytes_at, size - taken)
   true
@@ -200,11 +189,7 @@ fn Arena.relocate(edit self, block: Start, old_size: TextSize, text_size: TextSi
   }
 
   // Sliding back needs no search, and works even if no free block could hold the line by itself.
-  proof {
-    look_around(@layout, block)
-    look_at(@layout, block)
-  }
-
+  proof look_around(@layout, block)
   size = @block_size(block)
   start: Start = block - @free_size_before(block)
   end: End = block + size + @free_size_after(block + size)
@@ -239,18 +224,17 @@ inline fn Arena.slide_back(
   claim @has_resized(old self, block, start, text_size)
 
   // The text may land on the links of the block before it, so that leaves the queue first.
-  proof {
-    look_around(@layout, block)
-    look_at(@layout, block)
-  }
-
+  proof look_around(@layout, block)
   was_at_front = @vacate(start, block, block + size, end)
   @unindex_line(block, end)
   spec vacated = self
   @bytes.copy_items(block + tag_size, start + tag_size, old_size)
   proof writing_spare_bytes(vacated, @bytes)
   prove @keeps_text(old self, block, start, old_size)
+  prove @keeps_lines(old self, block, block)
   taken = @make_line(start, end, text_size, was_at_front)
+  prove @keeps_text(old self, block, start, old_size)
+  prove @keeps_lines(old self, block, start)
   proof totals_fit(@layout)
   @add_to(free_bytes_at, size - taken)
   @index_line(start)
@@ -269,7 +253,10 @@ fn Arena.release(edit self, block: Start) {
   size = @block_size(block)
   start: Start = block - @free_size_before(block)
   end: End = block + size + @free_size_after(block + size)
-  @make_free(start, end, @vacate(start, block, block + size, end))
+  was_at_front = @vacate(start, block, block + size, end)
+  spec vacated = self
+  @make_free(start, end, was_at_front)
+  proof refilling(old self, vacated, self, start, start, end, was_at_front)
   proof totals_fit(@layout)
   @add_to(free_bytes_at, size)
   @unindex_line(block, end)
@@ -409,11 +396,7 @@ inline fn Arena.vacate(edit self, start: Start, block: Start, block_end: End, en
   claim (old @layout).differ_in_gaps(old @bytes, @bytes, large_size_at)
   claim @queues.all.keeps_front_outside(old @queues.all, start, end, result)
 
-  proof {
-    look_around(@layout, block)
-    look_at(@layout, block)
-  }
-
+  proof look_around(@layout, block)
   proof if start < block {
     look_at(@layout, start)
     removing_a_gap(@layout, start)

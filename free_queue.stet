@@ -244,7 +244,6 @@ inline fn Arena.turn_to(edit self, queue: Queue, block: Start) {
   proved require @is_intact(), ring.has(block)
   claim @has_relinked(old self, queue, ring.turned_to(block))
 
-  spec before = self
   proof {
     follow_links(ring, @bytes, queue, head)
     follow_links(ring, @bytes, queue, block)
@@ -255,8 +254,8 @@ inline fn Arena.turn_to(edit self, queue: Queue, block: Start) {
   @join(queue, head, block)
   @queues = proof_only(@queues.with_ring(queue, ring.turned_to(block)))
   proof {
-    turning(ring, before.bytes, @bytes, queue, block)
-    writing_links(before, @bytes, queue)
+    turning(ring, old @bytes, @bytes, queue, block)
+    writing_links(old self, @bytes, queue)
   }
 }
 
@@ -266,7 +265,6 @@ inline fn Arena.link(edit self, queue: Queue, block: Start, at_front: Bool) {
   proved require @is_intact(), @layout.can_link(queue, block), not ring.has(block)
   claim @has_relinked(old self, queue, longer)
 
-  spec before = self
   proof {
     follow_links(ring, @bytes, queue, head)
     look_at(@layout, block)
@@ -279,8 +277,8 @@ inline fn Arena.link(edit self, queue: Queue, block: Start, at_front: Bool) {
   @join(queue, block, next)
   @queues = proof_only(@queues.with_ring(queue, longer))
   proof {
-    linking(ring, before.bytes, @bytes, queue, block, previous, next)
-    writing_links(before, @bytes, queue)
+    linking(ring, old @bytes, @bytes, queue, block, previous, next)
+    writing_links(old self, @bytes, queue)
   }
 }
 
@@ -290,14 +288,13 @@ inline fn Arena.unlink(edit self, queue: Queue, block: Start) -> Bool {
   claim @has_relinked(old self, queue, ring.without(block))
   claim result == (ring.places[block] == 1)
 
-  spec before = self
   proof follow_links(ring, @bytes, queue, block)
   previous = @previous(queue, block)
   @join(queue, previous, @next(queue, block))
   @queues = proof_only(@queues.with_ring(queue, ring.without(block)))
   proof {
-    unlinking(ring, before.bytes, @bytes, queue, block)
-    writing_links(before, @bytes, queue)
+    unlinking(ring, old @bytes, @bytes, queue, block)
+    writing_links(old self, @bytes, queue)
   }
 
   previous == head

@@ -78,6 +78,7 @@ proof fn look_around(layout: Layout, block: Int) {
   spec end = layout.end_of_room(block)
   claim is_block(block, block_end) and is_block(start, end) and start <= block and block_end <= end
   claim layout.has_line(block, layout.texts[block]) and layout.gaps[block] == 0
+  claim every at in 0..capacity { (layout.owners[at] == block) == (block <= at < block_end) }
   claim start == block or layout.gaps[start] == block - start
   claim not layout.is_free(start - 1) and not layout.is_free(end)
   claim block_end == capacity or layout.size(block_end) > 0
@@ -309,6 +310,59 @@ spec fn Ring.keeps_front_outside(
   every gap in 0..capacity {
     if before.places[gap] == 1 {
       was_inside == (start <= gap < end) and (was_inside or @places[gap] == 1)
+    }
+  }
+}
+
+// The run start..end was vacated, and all of it from `gap` on is free again.
+proof fn refilling(
+  before: Arena,
+  vacated: Arena,
+  after: Arena,
+  start: Int,
+  gap: Int,
+  end: Int,
+  was_at_front: Bool,
+) {
+  spec all = vacated.queues.all
+
+  require before.is_sound(), vacated.is_sound(), after.layout.is_consistent()
+  require own_block_size <= start <= gap <= end <= capacity,
+    vacated.layout.has_cleared(before.layout, start, end)
+  require all.keeps_front_outside(before.queues.all, start, end, was_at_front)
+  require every at in 0..capacity {
+    after.layout.owners[at]
+      == if not start <= at < end {
+        vacated.layout.owners[at]
+      } else if at < gap {
+        start
+      } else {
+        gap
+      }
+  }
+
+  require gap == start or after.layout.lines[start] > 0
+  require identical(
+    after.queues.all,
+    if gap < end { all.with_block(gap, all.place_for(was_at_front)) } else { all },
+  )
+
+  claim after.keeps_front(before)
+
+  front = next_in(before.bytes, all_blocks, head)
+  follow_links(before.queues.all, before.bytes, all_blocks, head)
+  follow_links(all, vacated.bytes, all_blocks, head)
+  prove every other in 0..capacity {
+    if before.queues.all.places[other] == 1 { other == front and front != head }
+  }
+
+  if front != head {
+    look_at(before.layout, front)
+    if gap != start { look_at(after.layout, start) }
+    if was_at_front {
+      prove front + before.layout.gaps[front] <= end
+    } else {
+      look_at(vacated.layout, front)
     }
   }
 }
