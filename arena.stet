@@ -44,7 +44,6 @@ fn Arena.new() -> Arena {
 
   arena.set_tags(0, own_block_size, Tag.used(own_block_size, false))
   arena.bytes[index_at..index_at + page_count].fill(no_line)
-  prove arena.is_intact()
   arena.forget_latest()
   arena.choose_large_blocks()
   arena.make_free(own_block_size, capacity, true)
@@ -64,10 +63,7 @@ inline fn Arena.new_line(edit self, text_size: Size) -> Start? {
   if text_size > max_line_size { return none }
 
   block = try @place(text_size)
-  proof {
-    totals_fit(old @layout)
-    totals_fit(@layout)
-  }
+  proof totals_fit(@layout)
 
   @add_to(line_count_at, 1)
   @add_to(text_bytes_at, text_size)
@@ -95,7 +91,6 @@ fn Arena.place(edit self, text_size: TextSize) -> Start? {
     removing_a_gap(@layout, block)
   }
 
-  prove not @layout.is_free(block + size)
   _ = @dequeue(block, size)
   taken = @make_line(block, block + size, text_size, true)
   proof totals_fit(@layout)
@@ -203,7 +198,6 @@ fn Arena.relocate(edit self, block: Start, old_size: TextSize, text_size: TextSi
   proof look_at(@layout, moved)
   @bytes.copy_items(block + tag_size, moved + tag_size, old_size)
   proof writing_text(placed, @bytes, moved)
-  prove @keeps_text(old self, block, moved, old_size)
   @release(block)
   moved
 }
@@ -230,7 +224,6 @@ inline fn Arena.slide_back(
   spec vacated = self
   @bytes.copy_items(block + tag_size, start + tag_size, old_size)
   proof writing_spare_bytes(vacated, @bytes)
-  prove @keeps_text(old self, block, start, old_size)
   prove @keeps_lines(old self, block, block)
   taken = @make_line(start, end, text_size, was_at_front)
   prove @keeps_text(old self, block, start, old_size)
@@ -380,7 +373,6 @@ inline fn Arena.free_size_after(self, end: End) -> Int {
   proved require @is_intact(), end == capacity or @layout.size(end) > 0
   claim result == @layout.gap_at(end)
 
-  proof if end < capacity { read_tags(self, end) }
   if end == capacity { 0 } else { @tag(end).free_size() }
 }
 
@@ -427,7 +419,6 @@ inline fn Arena.block_size(self, block: Int) -> Int {
   proved require @is_intact(), 0 <= block < capacity, @layout.size(block) > 0
   claim result == @layout.size(block) and is_block(block, block + result)
 
-  proof read_tags(self, block)
   @tag(block).size()
 }
 
@@ -435,7 +426,6 @@ inline fn Arena.text_size(self, block: Start) -> TextSize {
   proved require @is_intact(), @layout.lines[block] > 0
   claim @layout.has_line(block, result)
 
-  proof read_tags(self, block)
   found = @tag(block)
   padding = Int(@bytes[block + found.size() - tag_size - 1]) * Int(found.is_padded())
   found.size() - 2 * tag_size - padding

@@ -92,10 +92,7 @@ fn Arena.largest_free(self) -> Int? {
 
   queue: Queue = if @next(large_blocks, head) == head { all_blocks } else { large_blocks }
   spec ring = @queues.ring(queue)
-  proof {
-    follow_links(@queues.large, @bytes, large_blocks, head)
-    follow_links(ring, @bytes, queue, head)
-  }
+  proof follow_links(ring, @bytes, queue, head)
 
   var block = @next(queue, head), largest = 0
   spec var best = head
@@ -171,7 +168,6 @@ fn Arena.choose_large_blocks(edit self) {
   var counts: Counts = [0; max_large_size / alignment + 1], block = @next(all_blocks, head)
   while block != head {
     invariant all.places[block] >= 0 and counts.sum() == all.count_before(block)
-    invariant every count in counts { 0 <= count <= all.count_before(block) }
     decreases all.size - all.count_before(block)
 
     proof follow_links(all, @bytes, all_blocks, block)
@@ -228,7 +224,6 @@ fn large_size_for(counts: Counts) -> Int {
 
   while size > min_large_size {
     invariant min_large_size <= size <= max_large_size and size % alignment == 0
-    invariant wanted >= 0
 
     wanted -= counts[size / alignment]
     if wanted < counts[size / alignment - 1] { break }

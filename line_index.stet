@@ -25,7 +25,6 @@ inline fn Arena.has(self, line: Offset) -> Bool {
   claim result == (@layout.lines[Int(line)] > 0)
 
   block = Int(line)
-  proof reading_index(@bytes, @listed, block)
   first = block - block % page_size + Int(@bytes[index_entry(block)]) * alignment
   if first > block or block > capacity - min_block_size { return false }
 
@@ -33,6 +32,7 @@ inline fn Arena.has(self, line: Offset) -> Bool {
   // steps. So these have no branch, and stay put once they've arrived.
   var near: Start = first
   for _ in 0..usual_steps {
+    // The walk only stands where a block starts, so it never takes text for a tag.
     invariant near <= block and @layout.size(near) > 0
 
     proof step_over(@layout, near)
@@ -82,9 +82,7 @@ fn Arena.set_latest(edit self, block: Start, text_size: u16) {
   claim @is_intact() and differ_within(old @bytes, @bytes, latest_at, latest_at + 4)
   claim word_at(@bytes, latest_at) == text_size and word_at(@bytes, latest_at + 2) == block
 
-  spec before = self
   @bytes.store_le32(latest_at, (u32(block) << 16) | u32(text_size))
-  proof writing_spare_bytes(before, @bytes)
 }
 
 // No line is this long, so no offset matches.
@@ -103,10 +101,7 @@ fn Arena.index_line(edit self, block: Start) {
   spec before = self
   entry = index_entry(block)
   @bytes[entry] = min(@bytes[entry], place_in_page(block))
-  proof {
-    listing(before.bytes, @bytes, @listed, block)
-    writing_spare_bytes(before, @bytes)
-  }
+  proof writing_spare_bytes(before, @bytes)
 
   @listed = proof_only(@listed.with_item_at(block, true))
 }

@@ -168,10 +168,7 @@ pub fn LineHeap.free(edit self, line: Offset) {
 
   size = @arena.checked_size(line)
   @arena.release(Int(line))
-  proof {
-    totals_fit(old @arena.layout)
-    totals_fit(@arena.layout)
-  }
+  proof totals_fit(@arena.layout)
 
   @arena.add_to(text_bytes_at, -size)
   @arena.add_to(line_count_at, -1)

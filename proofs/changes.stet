@@ -84,21 +84,6 @@ proof fn look_around(layout: Layout, block: Int) {
   claim block_end == capacity or layout.size(block_end) > 0
   claim end == capacity or layout.lines[end] > 0
   claim every other in start..end { other == block or layout.lines[other] == 0 }
-
-  look_at(layout, block)
-  step_over(layout, block)
-  if start < block {
-    look_at(layout, start)
-    step_over(layout, start)
-  }
-
-  if block_end < end {
-    look_at(layout, block_end)
-    step_over(layout, block_end)
-  }
-
-  if end < capacity { look_at(layout, end) }
-  if layout.is_free(start - 1) { step_over(layout, layout.owners[start - 1]) }
 }
 
 // The tag just before a line is that of the block before it.
@@ -115,13 +100,6 @@ proof fn read_tag_before(arena: Arena, block: Int) {
   } else {
     bits % 2 == 1
   }
-
-  look_at(arena.layout, block)
-  if block > own_block_size {
-    owner = arena.layout.owners[block - 1]
-    read_tags(arena, owner)
-    step_over(arena.layout, owner)
-  }
 }
 
 // Vacant bytes that have a line's tags can be taken for one.
@@ -135,10 +113,7 @@ proof fn tagging_a_line(arena: Arena, start: Int, end: Int, text_size: Int) {
     and layout.free_bytes() == arena.layout.free_bytes()
 
   adding_a_line(arena.layout, start, end, text_size)
-  vacant_has_no_block(arena.layout, start, end)
-  prove every block in 0..capacity { layout.is_tagged_at(arena.bytes, block) } by {
-    prove arena.layout.is_tagged_at(arena.bytes, block)
-  }
+  prove every block in 0..capacity { layout.is_tagged_at(arena.bytes, block) }
 }
 
 proof fn dropping_a_line(arena: Arena, line: Int) {
@@ -150,9 +125,7 @@ proof fn dropping_a_line(arena: Arena, line: Int) {
     and layout.free_bytes() == arena.layout.free_bytes()
 
   removing_a_line(arena.layout, line)
-  prove every block in 0..capacity { layout.is_tagged_at(arena.bytes, block) } by {
-    prove arena.layout.is_tagged_at(arena.bytes, block)
-  }
+  prove every block in 0..capacity { layout.is_tagged_at(arena.bytes, block) }
 }
 
 // All the blocks in start..end are gone, and the others are as they were.
@@ -231,7 +204,6 @@ proof fn writing_text(before: Arena, bytes: [u8; capacity], line: Int) {
   claim if before.is_valid() { after.is_valid() }
   claim after.keeps_totals(before)
 
-  look_at(before.layout, line)
   writing_spare_bytes(before, bytes)
 }
 
@@ -270,8 +242,6 @@ proof fn having_no_lines(layout: Layout) {
   claim layout.gaps[own_block_size] == capacity - own_block_size
   claim layout.has_gaps_below(capacity - own_block_size + 1)
 
-  count_range(layout.lines, size => size > 0)
-  look_at(layout, layout.owners[own_block_size])
   step_over(layout, own_block_size)
 }
 
@@ -351,18 +321,9 @@ proof fn refilling(
 
   front = next_in(before.bytes, all_blocks, head)
   follow_links(before.queues.all, before.bytes, all_blocks, head)
-  follow_links(all, vacated.bytes, all_blocks, head)
-  prove every other in 0..capacity {
-    if before.queues.all.places[other] == 1 { other == front and front != head }
-  }
 
   if front != head {
     look_at(before.layout, front)
-    if gap != start { look_at(after.layout, start) }
-    if was_at_front {
-      prove front + before.layout.gaps[front] <= end
-    } else {
-      look_at(vacated.layout, front)
-    }
+    if not was_at_front { look_at(vacated.layout, front) }
   }
 }

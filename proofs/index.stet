@@ -31,24 +31,6 @@ proof fn keeping_index(before: [u8; capacity], after: [u8; capacity], listed: [B
   claim has_index(after, listed)
 }
 
-// The offset where a walk starts is a listed line, and the block isn't listed if it's before that.
-proof fn reading_index(bytes: [u8; capacity], listed: [Bool], block: Int) {
-  require has_index(bytes, listed), 0 <= block < capacity
-
-  spec first = block - block % page_size + entry_of(bytes, block / page_size) * 4
-  claim listed.size == capacity and if first <= block { listed[first] } else { not listed[block] }
-}
-
-proof fn listing(before: [u8; capacity], after: [u8; capacity], listed: [Bool], block: Int) {
-  spec page = block / page_size
-
-  require has_index(before, listed), is_block(block, block + 8)
-  require differ_within(before, after, index_at + page, index_at + page + 1)
-  require entry_of(after, page) == min(entry_of(before, page), block % page_size / 4)
-
-  claim listed.size == capacity and has_index(after, listed.with_item_at(block, true))
-}
-
 proof fn unlisting(
   before: [u8; capacity],
   after: [u8; capacity],

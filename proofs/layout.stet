@@ -197,8 +197,6 @@ proof fn vacant_has_no_block(layout: Layout, start: Int, end: Int) {
   require layout.is_consistent(), is_block(start, end), layout.is_vacant(start, end)
   claim every block in 0..capacity {
     if layout.size(block) > 0 { block + layout.size(block) <= start or end <= block }
-  } by {
-    prove layout.owners[max(start, block)] == 0 or end <= block
   }
 
   claim layout.lines[start] == 0 and layout.gaps[start] == 0 and layout.texts[start] == 0
@@ -215,9 +213,6 @@ proof fn adding_a_line(before: Layout, start: Int, end: Int, text_size: Int) {
   claim after.gap_count() == before.gap_count() and after.free_bytes() == before.free_bytes()
 
   vacant_has_no_block(before, start, end)
-  prove after.has_good_sizes()
-  prove after.has_good_owners()
-  prove after.has_blocks_apart()
 }
 
 proof fn adding_a_gap(before: Layout, start: Int, end: Int) {
@@ -230,9 +225,6 @@ proof fn adding_a_gap(before: Layout, start: Int, end: Int) {
   claim after.line_count() == before.line_count() and after.text_bytes() == before.text_bytes()
 
   vacant_has_no_block(before, start, end)
-  prove after.has_good_sizes()
-  prove after.has_good_owners()
-  prove after.has_blocks_apart()
 }
 
 proof fn removing_a_line(before: Layout, block: Int) {
@@ -243,10 +235,6 @@ proof fn removing_a_line(before: Layout, block: Int) {
   claim after.line_count() == before.line_count() - 1
   claim after.text_bytes() == before.text_bytes() - before.texts[block]
   claim after.gap_count() == before.gap_count() and after.free_bytes() == before.free_bytes()
-
-  prove after.has_good_sizes()
-  prove after.has_good_owners()
-  prove after.has_blocks_apart()
 }
 
 proof fn removing_a_gap(before: Layout, block: Int) {
@@ -257,10 +245,6 @@ proof fn removing_a_gap(before: Layout, block: Int) {
   claim after.gap_count() == before.gap_count() - 1
   claim after.free_bytes() == before.free_bytes() - before.gaps[block]
   claim after.line_count() == before.line_count() and after.text_bytes() == before.text_bytes()
-
-  prove after.has_good_sizes()
-  prove after.has_good_owners()
-  prove after.has_blocks_apart()
 }
 
 // The blocks that start below an offset take no more room than there is up to the end of the last.
@@ -288,8 +272,5 @@ proof fn totals_fit(layout: Layout) {
   claim 0 <= 8 * layout.gap_count() <= layout.free_bytes() <= room
 
   sizes_fit_below(layout, capacity, capacity)
-  prove layout.has_good_sizes()
   prove 0 <= layout.texts.sum() <= layout.lines.sum()
-  prove layout.lines.count(size => size > 0) <= layout.lines.sum()
-  prove 8 * layout.gaps.count(size => size > 0) <= layout.gaps.sum()
 }

@@ -146,8 +146,6 @@ proof fn follow_links(ring: Ring, bytes: [u8; capacity], queue: Int, block: Int)
   claim ring.is_ordered()
   claim ring.places[word_at(bytes, block + queue)] == ring.place_after(ring.places[block])
   claim ring.places[word_at(bytes, block + queue + 2)] == ring.place_before(ring.places[block])
-
-  prove ring.has_links_at(bytes, queue, block)
 }
 
 spec fn next_in(bytes: [u8; capacity], queue: Int, block: Int) -> Int {
@@ -181,9 +179,7 @@ proof fn unlinking(
 
   claim ring.without(block).is_linked(after, queue)
 
-  follow_links(ring, before, queue, block)
   rest = ring.without(block)
-  prove rest.is_ordered()
   prove every other in 0..capacity {
     if rest.places[other] >= 0 { rest.has_links_at(after, queue, other) }
   } by {
@@ -217,7 +213,6 @@ proof fn linking(
   spec longer = ring.with_block(block, ring.places[previous] + 1)
   claim longer.is_linked(after, queue)
 
-  follow_links(ring, before, queue, previous)
   prove longer.is_ordered()
   prove every other in 0..capacity {
     if longer.places[other] >= 0 { longer.has_links_at(after, queue, other) }
@@ -285,10 +280,4 @@ proof fn keeping_links(ring: Ring, before: [u8; capacity], after: [u8; capacity]
   }
 
   claim ring.is_linked(after, queue)
-
-  prove every block in 0..capacity {
-    if ring.places[block] >= 0 { ring.has_links_at(after, queue, block) }
-  } by {
-    follow_links(ring, before, queue, block)
-  }
 }

@@ -198,7 +198,6 @@ proof fn step_over(layout: Layout, block: Int) {
   claim every at in block + 1..end { layout.lines[at] == 0 and layout.gaps[at] == 0 }
 
   look_at(layout, block)
-  if end < capacity { look_at(layout, layout.owners[end]) }
 }
 
 proof fn writing_spare_bytes(before: Arena, after: [u8; capacity]) {
@@ -209,15 +208,7 @@ proof fn writing_spare_bytes(before: Arena, after: [u8; capacity]) {
   claim before.layout.is_tagged(after)
   claim before.queues.all.is_linked(after, all_blocks)
   claim before.queues.large.is_linked(after, large_blocks)
-  claim if keeps_index { has_index(after, before.listed) } by {
-    keeping_index(before.bytes, after, before.listed)
-  }
-
-  layout = before.layout
-  prove every block in 0..capacity { layout.is_tagged_at(after, block) } by {
-    prove layout.is_tagged_at(before.bytes, block)
-    if layout.size(block) > 0 { look_at(layout, block) }
-  }
+  claim if keeps_index { has_index(after, before.listed) }
 
   keeping_links(before.queues.all, before.bytes, after, all_blocks)
   keeping_links(before.queues.large, before.bytes, after, large_blocks)
@@ -257,17 +248,12 @@ proof fn read_tags(arena: Arena, block: Int) {
       and suits(layout.lines[block], layout.texts[block])
       and has_line_tags(arena.bytes, block, layout.lines[block], layout.texts[block])
   }
-
-  look_at(layout, block)
-  prove layout.is_tagged_at(arena.bytes, block)
 }
 
 // The heap's own block comes first, and another starts where it ends.
 proof fn read_own_tags(arena: Arena) {
   require arena.is_valid()
   claim has_tags(arena.bytes, head, own_block_size, 1) and arena.layout.size(own_block_size) > 0
-
-  look_at(arena.layout, arena.layout.owners[own_block_size])
 }
 
 // Vacant bytes that have a gap's tags can be taken for one.
@@ -281,10 +267,7 @@ proof fn tagging_a_gap(arena: Arena, start: Int, end: Int) {
   claim not arena.queues.all.has(start) and not arena.queues.large.has(start)
 
   adding_a_gap(arena.layout, start, end)
-  vacant_has_no_block(arena.layout, start, end)
-  prove every block in 0..capacity { layout.is_tagged_at(arena.bytes, block) } by {
-    prove arena.layout.is_tagged_at(arena.bytes, block)
-  }
+  prove every block in 0..capacity { layout.is_tagged_at(arena.bytes, block) }
 }
 
 proof fn dropping_a_gap(arena: Arena, gap: Int) {
@@ -294,10 +277,7 @@ proof fn dropping_a_gap(arena: Arena, gap: Int) {
   spec layout = arena.layout.without_gap(gap)
   claim Arena { ..arena, layout }.is_intact()
 
-  removing_a_gap(arena.layout, gap)
-  prove every block in 0..capacity { layout.is_tagged_at(arena.bytes, block) } by {
-    prove arena.layout.is_tagged_at(arena.bytes, block)
-  }
+  prove every block in 0..capacity { layout.is_tagged_at(arena.bytes, block) }
 }
 
 // The three ways in which both queues change together keep them in step.
@@ -320,9 +300,7 @@ proof fn queuing_a_gap(before: Arena, after: Queues, start: Int, end: Int, at_fr
   claim before.layout.with_gap(start, end).is_queued(after, before.large_size())
 
   adding_a_gap(before.layout, start, end)
-  vacant_has_no_block(before.layout, start, end)
   prove all.is_ordered() and large.is_ordered()
-  prove before.queues.are_in_step()
   prove after.are_in_step()
 }
 
@@ -335,9 +313,7 @@ proof fn unqueuing_a_gap(before: Arena, after: Queues, gap: Int) {
 
   claim before.layout.without_gap(gap).is_queued(after, before.large_size())
 
-  removing_a_gap(before.layout, gap)
   prove all.is_ordered() and large.is_ordered()
-  prove before.queues.are_in_step()
   prove after.are_in_step()
 }
 
@@ -352,8 +328,4 @@ proof fn turning_queues(before: Arena, after: Queues, gap: Int) {
     })
 
   claim before.layout.is_queued(after, before.large_size())
-
-  prove all.is_ordered() and large.is_ordered()
-  prove before.queues.are_in_step()
-  prove after.are_in_step()
 }
