@@ -21,9 +21,8 @@ type Start = Int where 0 <= it <= capacity - min_block_size
 type End = Int where 0 <= it <= capacity
 type TextSize = Int where 0 <= it <= max_line_size
 
-// Unlike a LineHeap, an Arena may be partway through a change.
-// The other fields say what the bytes stand for. Only proofs read them, and they take no
-// memory.
+// Unlike a LineHeap, an Arena may be partway through a change. Its last three fields say what the
+// bytes stand for. Only proofs read them, and they take no memory.
 type Arena {
   bytes: [u8; capacity],
   layout: ProofOnly<Layout>,

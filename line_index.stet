@@ -58,6 +58,7 @@ inline fn Arena.has(self, line: Offset) -> Bool {
 inline fn Arena.checked_size(self, line: Offset) -> TextSize {
   proved require @is_valid()
   claim @layout.has_line(Int(line), result)
+  claim before stop_at_bad_offset { @layout.lines[Int(line)] == 0 }
 
   // The high halves cancel only if this is the latest line.
   size = @bytes.load_le32(latest_at) ^ (u32(line) << 16)
@@ -69,12 +70,14 @@ inline fn Arena.checked_size(self, line: Offset) -> TextSize {
 fn Arena.look_up_size(self, line: Offset) -> TextSize {
   proved require @is_whole()
   claim @layout.has_line(Int(line), result)
+  claim before stop_at_bad_offset { @layout.lines[Int(line)] == 0 }
 
-  if not @has(line) {
-    panic("no line starts at this offset: it may have been freed or moved")
-  }
-
+  if not @has(line) { stop_at_bad_offset() }
   @text_size(Int(line))
+}
+
+fn stop_at_bad_offset() -> never {
+  panic("no line starts at this offset: it may have been freed or moved")
 }
 
 fn Arena.set_latest(edit self, block: Start, text_size: u16) {

@@ -58,6 +58,7 @@ pub fn LineHeap.add(edit self, text: [u8]) -> Offset fails NoRoom {
   claim succeeds == (old self).has_room_for(text.size)
   claim if succeeds { @has_added(old self, result, text) }
   claim if fails { identical(self, old self) }
+  claim never panics
   claim never allocates
 
   block = @arena.new_line(text.size) else fail NoRoom { size: text.size }
@@ -73,6 +74,7 @@ pub fn LineHeap.allocate(edit self, size: Size) -> Offset fails NoRoom {
   claim succeeds == (old self).has_room_for(size)
   claim if succeeds { @has_added(old self, result, zeros(size)) }
   claim if fails { identical(self, old self) }
+  claim never panics
   claim never allocates
 
   block = @arena.new_line(size) else fail NoRoom { size }
@@ -98,12 +100,14 @@ pub inline fn LineHeap.has(self, line: Offset) -> Bool {
 // Cuts a line short, or lengthens it with zeros. If it has to move, `line` is set to its new
 // offset.
 pub fn LineHeap.resize(edit self, edit line: Offset, size: Size) fails NoRoom {
-  spec before = (old self).text_of(old line)
-  spec after = if size <= before.size { before[..size] } else { before + zeros(size - before.size) }
+  spec was = (old self).text_of(old line)
+  spec now = if size <= was.size { was[..size] } else { was + zeros(size - was.size) }
   claim succeeds == (old self).has_room_to_resize(old line, size)
-  claim if succeeds { @has_rewritten(old self, old line, line, after) }
-  claim if size <= before.size { succeeds and line == old line }
+  claim if succeeds { @has_rewritten(old self, old line, line, now) }
+  claim if size <= was.size { succeeds and line == old line }
   claim if fails { identical(self, old self) and line == old line }
+  claim before stop_at_bad_offset { not (old self).is_line(old line) }
+  claim never panics except [stop_at_bad_offset]
   claim never allocates
 
   old_block = Int(line)
@@ -121,22 +125,25 @@ pub fn LineHeap.resize(edit self, edit line: Offset, size: Size) fails NoRoom {
 // line has to move, `line` is set to its new offset.
 pub inline fn LineHeap.splice(edit self, edit line: Offset, from: Int, to: Int, text: [u8])
     fails NoRoom {
-  spec before = (old self).text_of(old line)
-  spec new_size = before.size - (to - from) + text.size
-  claim 0 <= from <= to <= before.size
+  spec was = (old self).text_of(old line)
+  spec new_size = was.size - (to - from) + text.size
+  claim 0 <= from <= to <= was.size
   claim succeeds == (old self).has_room_to_resize(old line, new_size)
   claim if succeeds {
-    0 <= from <= to <= before.size
-      and @has_rewritten(old self, old line, line, before[..from] + text + before[to..])
+    0 <= from <= to <= was.size
+      and @has_rewritten(old self, old line, line, was[..from] + text + was[to..])
   }
 
-  claim if new_size <= before.size { succeeds and line == old line }
+  claim if new_size <= was.size { succeeds and line == old line }
   claim if fails { identical(self, old self) and line == old line }
+  claim before stop_at_bad_offset { not (old self).is_line(old line) }
+  claim before stop_at_bad_range { not 0 <= from <= to <= was.size }
+  claim never panics except [stop_at_bad_offset, stop_at_bad_range]
   claim never allocates
 
   old_block = Int(line)
   old_size = @arena.checked_size(line)
-  if not 0 <= from <= to <= old_size { panic("a splice's range isn't inside its line") }
+  if not 0 <= from <= to <= old_size { stop_at_bad_range() }
 
   tail_size = old_size - to
   tail_to = from + text.size
@@ -158,12 +165,16 @@ pub inline fn LineHeap.splice(edit self, edit line: Offset, from: Int, to: Int, 
   proof keeping_other_lines(old self, @arena, old line, line)
 }
 
+fn stop_at_bad_range() -> never { panic("a splice's range isn't inside its line") }
+
 // Frees a line, and merges its block with any free neighbor.
 pub fn LineHeap.free(edit self, line: Offset) {
   claim (old self).is_line(line) and not @is_line(line)
   claim @keeps_other_lines(old self, line, line)
   claim @has_room_for((old self).room_around(line))
   claim @arena.keeps_front(old @arena)
+  claim before stop_at_bad_offset { not (old self).is_line(line) }
+  claim never panics except [stop_at_bad_offset]
   claim never allocates
 
   size = @arena.checked_size(line)

@@ -3,9 +3,12 @@
 
 import ./lineheap { LineHeap, NoRoom, Offset }
 
-// `text` returns what the claims call `text_of`.
-pub proof fn text_is_as_claimed(heap: LineHeap, line: Offset) {
-  claim if heap.has(line) { heap.text(line) == heap.text_of(line) }
+// `text` returns what the claims call `text_of`, and refuses just the offsets that aren't lines.
+pub fn read_back(heap: LineHeap, line: Offset) -> [u8] {
+  claim heap.is_line(line) and result == heap.text_of(line)
+  claim before lineheap.stop_at_bad_offset { not heap.is_line(line) }
+
+  heap.text(line)
 }
 
 // Writing to one line in place changes no other.
