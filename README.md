@@ -1,7 +1,7 @@
 # lineheap
 A heap that holds a text editor's lines in one array of 65,536 bytes, bookkeeping included. Freed space merges with its neighbors at once, each search resumes where the last one stopped, and a line grows in place when it can.
 
-Add it to a program with `stet add PATH/TO/lineheap you/lineheap`.
+Add it to a program with `stet add PATH/TO/lineheap you/lineheap`. The first time takes about half a minute, since that checks the proofs.
 
 ```stet
 import you/lineheap { LineHeap }
@@ -54,18 +54,29 @@ To time a hundred sessions, run `stet build test/sessions.stet -o tmp/sessions &
 The line that was edited last is the quickest to reach. A search never looks at lines. A refusal and `usage()` usually look only at the largest few free blocks, and at worst at all of them.
 
 ## What's proved, and what's tested
-Proved:
-- A refused request leaves every byte of the heap, and your offset, as they were. For `splice`, that rests on a check at run time that a line only moves in order to grow.
-- Adding, allocating, resizing, splicing, freeing and `usage` take no memory from the system's heap, in a native build.
-- A tag gives back the size and state that it was made from, and the size worked out for a line's block has room for its text and both tags.
+The claims on the calls are in lineheap.stet, and those about several calls are in proved.stet. proofs/soundness.stet says what a valid heap is.
+
+Proved after every call, and whatever you write through `text`:
+- The blocks cover the array with no gaps or overlaps, each has its size and state at both ends, and no two free ones sit side by side.
+- The running totals, both queues of free blocks, the page index and the remembered line all agree with the blocks.
+
+Proved of the calls:
+- **Reading back.** After `add`, `allocate`, `resize`, `splice` or a write through `text`, the line has exactly the bytes that it should. Those calls and `free` leave every other line where it was, with the same bytes.
+- **Refusals.** A new line is refused exactly when no free block could hold it. A longer one is refused exactly when that's so and it wouldn't fit in its own block and its free neighbors either. A refused request leaves every byte of the heap, and your offset, as they were.
+- **Growth.** A line stays where it is exactly when its own block and the free one just after it are enough, so shortening always works in place. Otherwise it slides back if it can, or else takes the first free block in the queue that fits.
+- **Searches.** A new line takes the first free block in the queue that fits, and the next search goes on from there. Freeing a line, or resizing one in place, leaves the next search starting with the same block or what it has merged into, unless the line has taken all of it.
+- **Space.** A line's block has at most 8 bytes besides its text and tags. A freed line can be added back at once, and a heap with no lines has room for the longest one.
+- **Reports.** `has` accepts exactly the offsets of lines, even if some text looks like tags. `blocks()` and `usage()` are exact.
+- **Panics.** A call panics exactly when no line starts at its offset, or a splice's range isn't inside its line. None of the heap's own indexes or sums can go out of range, and every loop ends.
+- **Memory.** Adding, allocating, resizing, splicing, freeing and `usage` take no memory from the system's heap, in a native build.
+
+Checked at run time: your offsets and splice ranges. No check can tell that an offset you kept after freeing it has since been given to another line. Some of the heap's own range checks are still compiled in, though they can't fail. Your program's release doesn't prove the package again, so its report still lists those, and the loops.
 
 Only tested, against a plain heap with no tags (plain.tests) that has to agree on every offset and refusal:
-- Lines read back as they were written.
-- Blocks cover the array with no gaps or overlaps, and no two free ones sit side by side.
-- A request is refused only if there's no room, a line moves only if it must, and searches resume where they stopped.
-- `has` accepts exactly the offsets of lines, even if their text looks like tags.
-- The usage figures are those of the blocks.
+- The rest of the queue's order: that a newly freed block goes to the back, and where the next search starts after a line has moved or has taken all of the front block.
+- Exactly how a block's size is rounded, and when a remainder is split off.
 
-The editing sessions are also tested to give the same offsets, refusals and usage figures as the heap did before it was tuned.
-
-Offsets, splice ranges and the heap's own array indexes are checked at run time.
+Also only tested:
+- How many free blocks count as large, which only affects speed.
+- That the editing sessions give the same offsets, refusals and usage figures as the heap did before it was tuned.
+- That a program can add the package with no warning of unproved guards or loops, and be released (test/as_a_user.sh).
