@@ -102,6 +102,7 @@ pub inline fn LineHeap.has(self, line: Offset) -> Bool {
 pub fn LineHeap.resize(edit self, edit line: Offset, size: Size) fails NoRoom {
   spec was = (old self).text_of(old line)
   spec now = if size <= was.size { was[..size] } else { was + zeros(size - was.size) }
+  claim (old self).is_line(old line)
   claim succeeds == (old self).has_room_to_resize(old line, size)
   claim if succeeds { @has_rewritten(old self, old line, line, now) }
   claim if size <= was.size { succeeds and line == old line }
@@ -127,7 +128,7 @@ pub inline fn LineHeap.splice(edit self, edit line: Offset, from: Int, to: Int, 
     fails NoRoom {
   spec was = (old self).text_of(old line)
   spec new_size = was.size - (to - from) + text.size
-  claim 0 <= from <= to <= was.size
+  claim (old self).is_line(old line) and 0 <= from <= to <= was.size
   claim succeeds == (old self).has_room_to_resize(old line, new_size)
   claim if succeeds {
     0 <= from <= to <= was.size
