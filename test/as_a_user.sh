@@ -2,7 +2,8 @@
 # Adds the package to a new program, as an editor's author would, and releases that.
 #
 # Some of the heap's code is expanded in its caller. If a guard there needs the heap's claims, this
-# package's own proofs still pass, but no program that uses it can be released.
+# package's own proofs still pass, but no program that uses it can be released. The same goes for a
+# loop that only the claims show to end, in a program that says `must terminate`.
 set -eu
 
 package=$PWD
@@ -12,6 +13,8 @@ cd "$program"
 cp "$package/package.stet" .
 mkdir src
 cat > src/main.stet <<'END'
+must terminate
+
 import you/lineheap { LineHeap }
 
 fn main() {
