@@ -32,9 +32,18 @@ END
 
 fail() { echo "$1" >&2; exit 1; }
 
+# A release only checks the code that the program reaches, so it has to make every public call.
+calls=$(sed -nE 's/^pub (inline )?fn ([A-Za-z]+\.)?([a-z_0-9]+).*/\3/p' "$package/lineheap.stet")
+[ -n "$calls" ] || fail "no public calls were found"
+for call in $calls; do
+  grep -qF ".$call(" src/main.stet || fail "the program doesn't call $call"
+done
+
 added=$(stet add "$package" you/lineheap 2>&1) || fail "$added"
 case $added in *"unproved guard"* | *"may not terminate"*) fail "$added" ;; esac
 
-stet release
+released=$(stet release -v 2>&1) || fail "$released"
+case $released in *": warning: "*) fail "$released" ;; esac
+
 printed=$(out/main)
 [ "$printed" = "Jello, wide false 1 4" ] || fail "it printed: $printed"
