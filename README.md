@@ -70,7 +70,7 @@ Proved of the calls:
 - **Panics.** A call panics exactly when no line starts at its offset, or a splice's range isn't inside its line. None of the heap's own indexes or sums can go out of range, and every loop ends.
 - **Memory.** Adding, allocating, resizing, splicing, freeing and `usage` take no memory from the system's heap, in a native build.
 
-Checked at run time: your offsets and splice ranges. No check can tell that an offset you kept after freeing it has since been given to another line. Some of the heap's own range checks are still compiled in, though they can't fail. Your program's release doesn't prove the package again, so its report still lists those, and the loops.
+Checked at run time: your offsets and splice ranges. No check can tell that an offset you kept after freeing it has since been given to another line. Some of the heap's own range checks are still compiled in, though they can't fail. Your program's release doesn't prove the package again, so its report still lists those.
 
 Only tested, against a plain heap with no tags (plain.tests) that has to agree on every offset and refusal:
 - The rest of the queue's order: that a newly freed block goes to the back, and where the next search starts after a line has moved or has taken all of the front block.
@@ -79,4 +79,4 @@ Only tested, against a plain heap with no tags (plain.tests) that has to agree o
 Also only tested:
 - How many free blocks count as large, which only affects speed.
 - That the editing sessions give the same offsets, refusals and usage figures as the heap did before it was tuned.
-- That a program can add the package with no warning of unproved guards or loops, and be released (test/as_a_user.sh).
+- That a program can add the package with no warning of unproved guards or loops, and be released even if it says `must terminate` (test/as_a_user.sh).

@@ -16,6 +16,10 @@ const index_at = own_block_size - tag_size - page_count
 // Callers can see this size, in their offsets and in the longest line.
 const own_block_size = 264
 
+// No walk passes this many blocks, as the proofs show. Each one still counts up to it, since a
+// user's `must terminate` can't use those proofs, and would reject a `while`.
+const max_blocks = capacity / min_block_size
+
 // These ranges spare the sums and indexes inside the heap most of their checks.
 type Start = Int where 0 <= it <= capacity - min_block_size
 type End = Int where 0 <= it <= capacity

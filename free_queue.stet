@@ -56,16 +56,19 @@ inline fn Arena.search(edit self, block_size: Int) -> Start? {
   is_large = block_size >= @word(large_size_at)
   queue: Queue = if is_large { large_blocks } else { all_blocks }
   spec ring = @queues.ring(queue)
-  proof follow_links(ring, @bytes, queue, head)
+  proof {
+    follow_links(ring, @bytes, queue, head)
+    totals_fit(@layout)
+  }
+
   var block = @next(queue, head)
-  while block != head and @block_size(block) < block_size {
-    invariant ring.places[block] >= 0
+  for passed in 0..max_blocks {
+    invariant ring.places[block] >= 0 and passed <= all.count_before(block)
     invariant every gap in 0..capacity {
       if ring.has_passed(gap, block) { @layout.gaps[gap] < block_size }
     }
 
-    decreases ring.size - ring.count_before(block)
-
+    if block == head or @block_size(block) >= block_size { break }
     proof follow_links(ring, @bytes, queue, block)
     block = @next(queue, block)
   }
@@ -92,20 +95,22 @@ fn Arena.largest_free(self) -> Int? {
 
   queue: Queue = if @next(large_blocks, head) == head { all_blocks } else { large_blocks }
   spec ring = @queues.ring(queue)
-  proof follow_links(ring, @bytes, queue, head)
+  proof {
+    follow_links(ring, @bytes, queue, head)
+    totals_fit(@layout)
+  }
 
   var block = @next(queue, head), largest = 0
   spec var best = head
-  while block != head {
-    invariant ring.places[block] >= 0
+  for passed in 0..max_blocks {
+    invariant ring.places[block] >= 0 and passed <= @queues.all.count_before(block)
     invariant 0 <= best < capacity
       and (largest == 0 or (ring.has(best) and @layout.gaps[best] == largest))
     invariant every gap in 0..capacity {
       if ring.has_passed(gap, block) { @layout.gaps[gap] <= largest }
     }
 
-    decreases ring.size - ring.count_before(block)
-
+    if block == head { break }
     proof follow_links(ring, @bytes, queue, block)
     spec best = if @layout.gaps[block] > largest { block } else { best }
     largest = max(largest, @block_size(block))
@@ -166,10 +171,11 @@ fn Arena.choose_large_blocks(edit self) {
   }
 
   var counts: Counts = [0; max_large_size / alignment + 1], block = @next(all_blocks, head)
-  while block != head {
-    invariant all.places[block] >= 0 and counts.sum() == all.count_before(block)
-    decreases all.size - all.count_before(block)
+  for passed in 0..max_blocks {
+    invariant all.places[block] >= 0 and passed == all.count_before(block)
+    invariant counts.sum() == passed
 
+    if block == head { break }
     proof follow_links(all, @bytes, all_blocks, block)
     counts[min(@block_size(block), max_large_size) / alignment] += 1
     block = @next(all_blocks, block)
@@ -194,20 +200,21 @@ fn Arena.queue_large_blocks(edit self, large_size: Int) {
   proof {
     writing_links(before, @bytes, large_blocks)
     follow_links(all, @bytes, all_blocks, head)
+    totals_fit(@layout)
   }
 
   prove Ring.empty().is_linked(@bytes, large_blocks)
 
   var block = @next(all_blocks, head)
-  while block != head {
-    invariant @is_intact() and identical(@queues.all, all) and all.places[block] >= 0
+  for passed in 0..max_blocks {
+    invariant all.places[block] >= 0 and passed == all.count_before(block)
+    invariant @is_intact() and identical(@queues.all, all)
     invariant @layout.differ_in_gaps(old @bytes, @bytes, large_size_at) and @queues.are_in_step()
     invariant every gap in 0..capacity {
       @queues.large.has(gap) == (all.has_passed(gap, block) and @layout.gaps[gap] >= large_size)
     }
 
-    decreases all.size - all.count_before(block)
-
+    if block == head { break }
     proof follow_links(@queues.large, @bytes, large_blocks, head)
     if @block_size(block) >= large_size { @link(large_blocks, block, false) }
     proof follow_links(all, @bytes, all_blocks, block)

@@ -41,11 +41,11 @@ inline fn Arena.has(self, line: Offset) -> Bool {
   }
 
   var at: Int = near
-  while at < block {
-    invariant 0 <= at <= capacity
+  for passed in 0..max_blocks {
+    invariant passed * min_block_size <= at <= capacity
       and if at <= block { @layout.size(at) > 0 } else { @layout.lines[block] == 0 }
-    decreases capacity - at
 
+    if at >= block { break }
     proof step_over(@layout, at)
     at += @block_size(at)
   }

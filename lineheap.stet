@@ -196,7 +196,8 @@ pub fn LineHeap.blocks(self) -> List<Block> {
   claim every i in 1..result.size { @has_block(result[i]) and result[i].follows(result[i - 1]) }
 
   var blocks = List<Block>(), at = 0
-  while at < capacity {
+  for passed in 0..max_blocks {
+    invariant passed * min_block_size <= at
     invariant if blocks.is_empty() {
       at == 0
     } else {
@@ -210,8 +211,7 @@ pub fn LineHeap.blocks(self) -> List<Block> {
       @has_block(blocks[i]) and blocks[i].follows(blocks[i - 1])
     }
 
-    decreases capacity - at
-
+    if at >= capacity { break }
     proof if at == 0 {
       read_own_tags(@arena)
     } else {

@@ -241,6 +241,18 @@ test "in a heap of the smallest blocks, every line is found and nothing else is"
   expect heap.accepted_offsets() == lines
 }
 
+test "a walk gets to the last of as many blocks as there can be" {
+  var heap = LineHeap.new()
+  scraps = List.filled_by(room / 8 - 1, _ => heap.add(""))
+  for i in 0..scraps.size - 2 by 2 { heap.free(scraps[i]) }
+  expect heap.add("") == scraps[scraps.size - 1] + 8 and heap.blocks().size == 1 + room / 8
+
+  // The only hole that's larger than the rest is at the back of the queue.
+  for line in scraps.last_items(2) { heap.free(line) }
+  expect heap.usage().longest_fit == 12
+  expect heap.allocate(12) == scraps[scraps.size - 2]
+}
+
 test "the heap's own fields end before its index starts" { expect latest_at + 4 <= index_at }
 
 type Call = text | resize | splice | free
