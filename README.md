@@ -68,7 +68,7 @@ Proved of the calls:
 - **Space.** A line's block has at most 8 bytes besides its text and tags. A freed line can be added back at once, and a heap with no lines has room for the longest one.
 - **Reports.** `has` accepts exactly the offsets of lines, even if some text looks like tags. `blocks()` and `usage()` are exact.
 - **Panics.** A call panics exactly when no line starts at its offset, or a splice's range isn't inside its line. None of the heap's own indexes or sums can go out of range, and every loop ends.
-- **Memory.** Adding, allocating, resizing, splicing, freeing and `usage` take no memory from the system's heap, in a native build.
+- **Memory.** No call but `blocks()` takes memory from the system's heap, in a native build.
 
 Checked at run time: your offsets and splice ranges. No check can tell that an offset you kept after freeing it has since been given to another line. Some of the heap's own range checks are still compiled in, though they can't fail. Your program's release doesn't prove the package again, so its report still lists those.
 

@@ -49,6 +49,8 @@ pub data Usage { lines: Int, text_bytes: Int, free_bytes: Int, longest_fit: Int?
 pub fn LineHeap.new() -> LineHeap {
   claim every offset: Offset { not result.is_line(offset) }
   claim result.has_room_for(max_line_size)
+  claim never panics
+  claim never allocates
 
   LineHeap { arena: Arena.new() }
 }
@@ -93,6 +95,8 @@ pub inline fn LineHeap.text(self, line: Offset) -> edit [u8] {
 // Whether a line starts at this offset. That's never so of offset 0.
 pub inline fn LineHeap.has(self, line: Offset) -> Bool {
   claim result == @is_line(line)
+  claim never panics
+  claim never allocates
 
   @arena.has(line)
 }
@@ -194,6 +198,7 @@ pub fn LineHeap.blocks(self) -> List<Block> {
     and result[0] == Block { offset: 0, size: own_block_size, kind: :bookkeeping }
   claim result[result.size - 1].end() == capacity
   claim every i in 1..result.size { @has_block(result[i]) and result[i].follows(result[i - 1]) }
+  claim never panics
 
   var blocks = List<Block>(), at = 0
   for passed in 0..max_blocks {
@@ -239,6 +244,7 @@ pub fn LineHeap.usage(self) -> Usage {
 
   // No space is ever lost.
   claim if result.lines == 0 { result.longest_fit == max_line_size }
+  claim never panics
   claim never allocates
 
   proof if @arena.layout.line_count() == 0 { having_no_lines(@arena.layout) }

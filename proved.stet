@@ -7,6 +7,8 @@ import ./lineheap { LineHeap, NoRoom, Offset }
 pub fn read_back(heap: LineHeap, line: Offset) -> [u8] {
   claim heap.is_line(line) and result == heap.text_of(line)
   claim before lineheap.stop_at_bad_offset { not heap.is_line(line) }
+  claim never panics except [lineheap.stop_at_bad_offset]
+  claim never allocates
 
   heap.text(line)
 }
