@@ -62,7 +62,7 @@ Proved after every call, and whatever you write through `text`:
 
 Proved of the calls:
 - **Reading back.** After `add`, `allocate`, `resize`, `splice` or a write through `text`, the line has exactly the bytes that it should. Those calls and `free` leave every other line where it was, with the same bytes.
-- **Refusals.** A new line is refused exactly when no free block could hold it. A longer one is refused exactly when that's so and it wouldn't fit in its own block and its free neighbors either. A refused request leaves every byte of the heap, and your offset, as they were.
+- **Refusals.** A new line is refused exactly when no free block could hold it. A longer one is refused exactly when that's so and it wouldn't fit in its own block and its free neighbors either. A refused request leaves every byte of the heap, and your offset, as they were, and its `NoRoom` has the size that the line would have been.
 - **Growth.** A line stays where it is exactly when its own block and the free one just after it are enough, so shortening always works in place. Otherwise it slides back if it can, or else takes the first free block in the queue that fits.
 - **Searches.** A new line takes the first free block in the queue that fits, and the next search goes on from there. Freeing a line, or resizing one in place, leaves the next search starting with the same block or what it has merged into, unless the line has taken all of it.
 - **Space.** A line's block has at most 8 bytes besides its text and tags. A freed line can be added back at once, and a heap with no lines has room for the longest one.

@@ -60,6 +60,7 @@ pub fn LineHeap.add(edit self, text: [u8]) -> Offset fails NoRoom {
   claim succeeds == (old self).has_room_for(text.size)
   claim if succeeds { @has_added(old self, result, text) }
   claim if fails { identical(self, old self) }
+  claim if fails NoRoom(refused) { refused.size == text.size }
   claim never panics
   claim never allocates
 
@@ -76,6 +77,7 @@ pub fn LineHeap.allocate(edit self, size: Size) -> Offset fails NoRoom {
   claim succeeds == (old self).has_room_for(size)
   claim if succeeds { @has_added(old self, result, zeros(size)) }
   claim if fails { identical(self, old self) }
+  claim if fails NoRoom(refused) { refused.size == size }
   claim never panics
   claim never allocates
 
@@ -111,6 +113,7 @@ pub fn LineHeap.resize(edit self, edit line: Offset, size: Size) fails NoRoom {
   claim if succeeds { @has_rewritten(old self, old line, line, now) }
   claim if size <= was.size { succeeds and line == old line }
   claim if fails { identical(self, old self) and line == old line }
+  claim if fails NoRoom(refused) { refused.size == size }
   claim before stop_at_bad_offset { not (old self).is_line(old line) }
   claim never panics except [stop_at_bad_offset]
   claim never allocates
@@ -141,6 +144,7 @@ pub inline fn LineHeap.splice(edit self, edit line: Offset, from: Int, to: Int, 
 
   claim if new_size <= was.size { succeeds and line == old line }
   claim if fails { identical(self, old self) and line == old line }
+  claim if fails NoRoom(refused) { refused.size == new_size }
   claim before stop_at_bad_offset { not (old self).is_line(old line) }
   claim before stop_at_bad_range { not 0 <= from <= to <= was.size }
   claim never panics except [stop_at_bad_offset, stop_at_bad_range]
