@@ -1,7 +1,8 @@
 # Notes
 
 ## Open questions
-- **Is 64 kilobytes 65,536 bytes, and does "bookkeeping included" go beyond the tags?** Taken as yes to both: a heap is one array of 65,536 bytes and nothing else. The editor's own list of offsets is outside it.
+- **Is 64 kilobytes 65,536 bytes, and does "bookkeeping included" go beyond the tags?** Taken as yes to both: all that a heap knows is in one array of 65,536 bytes. The editor's own list of offsets is outside it.
+- **Does the limit cover the whole `LineHeap` value, or just its array?** Taken as the array. The value has three more bytes, which hold nothing: Stet keeps one for each field that only proofs read. To fit those in too, the array would shrink to 65,532 bytes and the longest line to 65,264, or the proofs would have to be rebuilt with no such fields.
 - **In what order does a search visit the free blocks?** The spec only says that it resumes where the last one stopped. Free blocks wait in a queue, and not in address order, so that a search never steps over lines.
 
 ## Rules that must always hold

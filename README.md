@@ -41,7 +41,7 @@ demo/main.stet is the start of an editor, and prints the blocks as its lines gro
 ## Space and time
 A line costs 4 bytes of tags, and its block is rounded up to a multiple of 4, and to at least 8. A remainder of 4 bytes is too small to split off, and stays with the line. The heap keeps 264 bytes for itself, so the longest line is `max_line_size`, 65,268 bytes.
 
-A heap takes 65,536 bytes, and only `blocks()` allocates any more.
+A `LineHeap` takes 65,539 bytes: the array, and three unused bytes that stand in for its proofs' data. One that's allocated by itself, as in a `Box`, is rounded up to 69,632. Only `blocks()` allocates any more.
 
 | A million edits | Time | Script |
 |-|-|-|
@@ -77,6 +77,7 @@ Only tested, against a plain heap with no tags (plain.tests) that has to agree o
 - Exactly how a block's size is rounded, and when a remainder is split off.
 
 Also only tested:
+- The size of a `LineHeap`.
 - How many free blocks count as large, which only affects speed.
 - That the editing sessions give the same offsets, refusals and usage figures as the heap did before it was tuned.
 - That a program can add the package with no warning of unproved guards or loops, and be released even if it says `must terminate` (test/as_a_user.sh).

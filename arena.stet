@@ -26,7 +26,7 @@ type End = Int where 0 <= it <= capacity
 type TextSize = Int where 0 <= it <= max_line_size
 
 // Unlike a LineHeap, an Arena may be partway through a change. Its last three fields say what the
-// bytes stand for. Only proofs read them, and they take no memory.
+// bytes stand for. Only proofs read them, and a build keeps just an unused byte for each.
 type Arena {
   bytes: [u8; capacity],
   layout: ProofOnly<Layout>,

@@ -1,3 +1,4 @@
+import bytes as memory
 import random
 import sim
 import tasks
@@ -12,6 +13,16 @@ test "a new heap is its own block and one free one" {
   heap = LineHeap.new()
   expect heap.blocks()[0] == Block { offset: 0, size: own_block_size, kind: :bookkeeping }
   expect heap.shape() == [(room, :free)]
+}
+
+test "a heap is an array of 64 kilobytes, and a byte for each of its three proof-only fields" {
+  var heap = LineHeap.new()
+  _ = heap.add("a line")
+  expect heap.arena.bytes.size == 65_536
+
+  // A box is rounded up to whole pages. With its last page filled, one byte more would show.
+  padded = Box.of((heap, [u8(0); 4096 - 3]))
+  expect memory.memory_size(padded) == memory.memory_size(Box.of([u8(0); 65_536 + 4096]))
 }
 
 test "a line reads back at its exact length, and costs four bytes and its padding" {
