@@ -170,6 +170,7 @@ fn Arena.resize_in_place(edit self, block: Start, text_size: TextSize) -> Bool {
   spec vacated = self
   taken = @make_line(block, block + size + after, text_size, was_at_front)
   proof refilling(old self, vacated, self, block, block + taken, block + size + after, was_at_front)
+  proof requeuing(old @queues.all, vacated, block, block + taken, block + size + after)
   proof totals_fit(@layout)
   @add_to(free_bytes_at, size - taken)
   true
@@ -231,6 +232,7 @@ inline fn Arena.slide_back(
   taken = @make_line(start, end, text_size, was_at_front)
   prove @keeps_text(old self, block, start, old_size)
   prove @keeps_lines(old self, block, start)
+  proof requeuing(old @queues.all, vacated, start, start + taken, end)
   proof totals_fit(@layout)
   @add_to(free_bytes_at, size - taken)
   @index_line(start)
@@ -243,6 +245,7 @@ fn Arena.release(edit self, block: Start) {
   claim @layout.lines[block] == 0
     and @layout.has_grown(old @layout, -1, -(old @layout).texts[block])
   claim @keeps_front(old self)
+  claim @has_requeued_gap(old @queues.all, block)
   claim @layout.gap_at(room_start) == (old @layout).end_of_room(block) - room_start
 
   proof look_around(@layout, block)
@@ -253,6 +256,7 @@ fn Arena.release(edit self, block: Start) {
   spec vacated = self
   @make_free(start, end, was_at_front)
   proof refilling(old self, vacated, self, start, start, end, was_at_front)
+  proof requeuing(old @queues.all, vacated, start, start, end)
   proof totals_fit(@layout)
   @add_to(free_bytes_at, size)
   @unindex_line(block, end)
@@ -390,6 +394,9 @@ inline fn Arena.vacate(edit self, start: Start, block: Start, block_end: End, en
   claim @layout.free_bytes() == (old @layout).free_bytes() - (block - start) - (end - block_end)
   claim (old @layout).differ_in_gaps(old @bytes, @bytes, large_size_at)
   claim @queues.all.keeps_front_outside(old @queues.all, start, end, result)
+  claim result == (old @queues.all).has_front_in(start, end)
+  claim @queues.all.keeps_order_outside(old @queues.all, start, end)
+  claim if start == block and end == block_end { identical(@queues.all, old @queues.all) }
 
   proof look_around(@layout, block)
   proof if start < block {

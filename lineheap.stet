@@ -182,6 +182,7 @@ pub fn LineHeap.free(edit self, line: Offset) {
   claim @keeps_other_lines(old self, line, line)
   claim @has_room_for((old self).room_around(line))
   claim @arena.keeps_front(old @arena)
+  claim @arena.has_requeued_gap(old @arena.queues.all, Int(line))
   claim before stop_at_bad_offset { not (old self).is_line(line) }
   claim never panics except [stop_at_bad_offset]
   claim never allocates
@@ -324,6 +325,7 @@ pub spec fn LineHeap.has_rewritten(
     and @text_of(made) == text
     and @keeps_other_lines(before, gone, made)
     and (made == gone) == (text.size <= before.room_in_place(gone))
+    and @arena.has_requeued_for(before.arena, Int(gone), Int(made), text.size)
     and if made == gone {
       @arena.keeps_front(before.arena)
     } else {

@@ -177,6 +177,7 @@ spec fn Arena.has_refitted(self, before: Arena, gone: Int, made: Int, text_size:
     and (made == gone or (before.layout.lines[made] == 0 and @layout.lines[gone] == 0))
     and @keeps_text(before, gone, made, min(text_size, before.layout.texts[gone]))
     and before.layout.fits_anywhere(gone, text_size)
+    and @has_requeued_for(before, gone, made, text_size)
     and if made == gone {
       @keeps_front(before)
     } else {
@@ -282,6 +283,75 @@ spec fn Ring.keeps_front_outside(
       was_inside == (start <= gap < end) and (was_inside or @places[gap] == 1)
     }
   }
+}
+
+// The block at the front starts in start..end.
+spec fn Ring.has_front_in(self, start: Int, end: Int) -> Bool {
+  any gap in 0..capacity { start <= gap < end and @places[gap] == 1 }
+}
+
+// Any two blocks that were queued outside start..end are still in the same order.
+spec fn Ring.keeps_order_outside(self, before: Ring, start: Int, end: Int) -> Bool {
+  every a in 0..capacity {
+    every b in 0..capacity {
+      if not start <= a < end and not start <= b < end and 0 < before.places[a] < before.places[b] {
+        0 < @places[a] < @places[b]
+      }
+    }
+  }
+}
+
+// The gaps in start..end have given way to one at gap..end, unless that's empty. It's at the front
+// if one of them was, or else at the back. No other has changed places.
+spec fn Ring.has_requeued(self, before: Ring, start: Int, gap: Int, end: Int) -> Bool {
+  opaque
+  @keeps_order_outside(before, start, end)
+    and if gap < end {
+      @has(gap) and @places[gap] == if before.has_front_in(start, end) { 1 } else { @size }
+    }
+}
+
+// The line at `gone` is now at `made` in the same room, and what's left of that has been requeued.
+// If its block is the same, so is the queue.
+spec fn Arena.has_requeued_room(self, before: Arena, gone: Int, made: Int) -> Bool {
+  require 0 <= gone < capacity, 0 <= made < capacity
+
+  size = @layout.lines[made]
+  if made == gone and size == before.layout.lines[gone] {
+    identical(@queues.all, before.queues.all)
+  } else {
+    @queues.all.has_requeued(before.queues.all, made, made + size, before.layout.end_of_room(gone))
+  }
+}
+
+// What resizing a line does to the queue.
+spec fn Arena.has_requeued_for(self, before: Arena, gone: Int, made: Int, text_size: Int) -> Bool {
+  require 0 <= gone < capacity, 0 <= made < capacity
+
+  if text_size + 4 <= before.layout.end_of_room(gone) - before.layout.start_of_room(gone) {
+    @has_requeued_room(before, gone, made)
+  }
+}
+
+// This offset is now in a gap, which has been requeued in place of any that it merged with.
+spec fn Arena.has_requeued_gap(self, before: Ring, at: Int) -> Bool {
+  require 0 <= at < capacity
+
+  gap = @layout.owners[at]
+  @layout.is_free(at) and @queues.all.has_requeued(before, gap, gap, gap + @layout.gaps[gap])
+}
+
+proof fn requeuing(before: Ring, vacated: Arena, start: Int, gap: Int, end: Int) {
+  spec all = vacated.queues.all
+
+  require vacated.is_sound(), 0 <= start <= gap <= end <= capacity
+  require all.keeps_order_outside(before, start, end)
+
+  spec place = all.place_for(before.has_front_in(start, end))
+  spec after = if gap < end { all.with_block(gap, place) } else { all }
+  claim after.has_requeued(before, start, gap, end)
+
+  follow_links(all, vacated.bytes, all_blocks, head)
 }
 
 // The run start..end was vacated, and all of it from `gap` on is free again.
