@@ -65,7 +65,7 @@ Proved of the calls:
 - **Refusals.** A new line is refused exactly when no free block could hold it. A longer one is refused exactly when that's so and it wouldn't fit in its own block and its free neighbors either. A refused request leaves every byte of the heap, and your offset, as they were, and its `NoRoom` has the size that the line would have been.
 - **Growth.** A line stays where it is exactly when its own block and the free one just after it are enough, so shortening always works in place. Otherwise it slides back if it can, or else takes the first free block in the queue that fits.
 - **Searches.** A new line takes the first free block in the queue that fits, and the next search goes on from there. Freeing a line, or resizing one in place, leaves the next search starting with the same block or what it has merged into, unless the line has taken all of it.
-- **The queue's order.** A free block that's made or changed by `free`, or by a line that stays or slides back, goes to the back of the queue, or to the front if it replaces the front block. The others keep their order.
+- **The queue's order.** A free block that's made or changed by `free`, or by a line that stays or slides back, goes to the back of the queue, or to the front if it replaces the front block. The others keep their order. A line that moves to another block leaves the queue as if it had been added anew and then freed, so its search is resumed too.
 - **Space.** A line's block has at most 8 bytes besides its text and tags. A freed line can be added back at once, and a heap with no lines has room for the longest one.
 - **Reports.** `has` accepts exactly the offsets of lines, even if some text looks like tags. `blocks()` and `usage()` are exact.
 - **Panics.** A call panics exactly when no line starts at its offset, or a splice's range isn't inside its line. None of the heap's own indexes or sums can go out of range, and every loop ends.
@@ -73,11 +73,8 @@ Proved of the calls:
 
 Checked at run time: your offsets and splice ranges. No check can tell that an offset you kept after freeing it has since been given to another line. Some of the heap's own range checks are still compiled in, though they can't fail. Your program's release doesn't prove the package again, so its report still lists those.
 
-Only tested, against a plain heap with no tags (plain.tests) that has to agree on every offset and refusal:
-- The queue's order after a line has moved to another block.
-- Exactly how a block's size is rounded, and when a remainder is split off.
-
-Also only tested:
+Only tested:
+- Exactly how a block's size is rounded, and when a remainder is split off. A plain heap with no tags (plain.tests) has to agree on every offset and refusal.
 - The size of a `LineHeap`.
 - How many free blocks count as large, which only affects speed.
 - That the editing sessions give the same offsets, refusals and usage figures as the heap did before it was tuned.

@@ -151,21 +151,25 @@ spec fn Arena.has_placed(self, before: Arena, block: Int, text_size: Int) -> Boo
     and @has_resumed(before, block)
 }
 
-// The queue starts with what's left of the gap that was at this offset, if anything is. Then come
-// the gaps that were after it, and last those that were before it.
+// The queue once a block of this size has been taken from this gap. It starts with what's left of
+// the gap, if anything is. Then come the gaps that were after it, and last those before it.
+spec fn Arena.queue_after_taking(self, gap: Int, size: Int) -> Ring {
+  require 0 <= gap < capacity
+
+  others = @queues.all.turned_to(gap).without(gap)
+  rest = gap + size
+  if 0 <= rest < min(gap + @layout.gaps[gap], capacity) {
+    others.with_block(rest, 1)
+  } else {
+    others
+  }
+}
+
+// The next search goes on from the gap that this new line was put in.
 spec fn Arena.has_resumed(self, before: Arena, block: Int) -> Bool {
   require 0 <= block < capacity
 
-  others = before.queues.all.turned_to(block).without(block)
-  rest = block + @layout.lines[block]
-  identical(
-    @queues.all,
-    if 0 <= rest < block + before.layout.gaps[block] and rest < capacity {
-      others.with_block(rest, 1)
-    } else {
-      others
-    },
-  )
+  identical(@queues.all, before.queue_after_taking(block, @layout.lines[block]))
 }
 
 // The line at `gone` is now at `made`, with as much of its text as fits its new size.
@@ -311,34 +315,29 @@ spec fn Ring.has_requeued(self, before: Ring, start: Int, gap: Int, end: Int) ->
     }
 }
 
-// The line at `gone` is now at `made` in the same room, and what's left of that has been requeued.
-// If its block is the same, so is the queue.
-spec fn Arena.has_requeued_room(self, before: Arena, gone: Int, made: Int) -> Bool {
-  require 0 <= gone < capacity, 0 <= made < capacity
-
-  size = @layout.lines[made]
-  if made == gone and size == before.layout.lines[gone] {
-    identical(@queues.all, before.queues.all)
-  } else {
-    @queues.all.has_requeued(before.queues.all, made, made + size, before.layout.end_of_room(gone))
-  }
-}
-
-// What resizing a line does to the queue.
-spec fn Arena.has_requeued_for(self, before: Arena, gone: Int, made: Int, text_size: Int) -> Bool {
-  require 0 <= gone < capacity, 0 <= made < capacity
-
-  if text_size + 4 <= before.layout.end_of_room(gone) - before.layout.start_of_room(gone) {
-    @has_requeued_room(before, gone, made)
-  }
-}
-
 // This offset is now in a gap, which has been requeued in place of any that it merged with.
 spec fn Arena.has_requeued_gap(self, before: Ring, at: Int) -> Bool {
   require 0 <= at < capacity
 
   gap = @layout.owners[at]
   @layout.is_free(at) and @queues.all.has_requeued(before, gap, gap, gap + @layout.gaps[gap])
+}
+
+// What resizing a line does to the queue. If it left its room, that's as if it had been added anew
+// and then freed. If its block is the same, so is the queue. Or else what's left of its room is
+// requeued.
+spec fn Arena.has_requeued_for(self, before: Arena, gone: Int, made: Int, text_size: Int) -> Bool {
+  require 0 <= gone < capacity, 0 <= made < capacity
+
+  size = @layout.lines[made]
+  room_end = before.layout.end_of_room(gone)
+  if text_size + 4 > room_end - before.layout.start_of_room(gone) {
+    @has_requeued_gap(before.queue_after_taking(made, size), gone)
+  } else if made == gone and size == before.layout.lines[gone] {
+    identical(@queues.all, before.queues.all)
+  } else {
+    @queues.all.has_requeued(before.queues.all, made, made + size, room_end)
+  }
 }
 
 proof fn requeuing(before: Ring, vacated: Arena, start: Int, gap: Int, end: Int) {
