@@ -165,13 +165,11 @@ fn Arena.choose_large_blocks(edit self) {
   claim @is_sound() and identical(@queues.all, all)
   claim @layout.differ_in_gaps(old @bytes, @bytes, line_count_at)
 
-  proof {
-    follow_links(all, @bytes, all_blocks, head)
-    totals_fit(@layout)
-  }
+  proof follow_links(all, @bytes, all_blocks, head)
 
   var counts: Counts = [0; max_large_size / alignment + 1], block = @next(all_blocks, head)
   for passed in 0..max_blocks {
+    // Each block before this one has been counted once.
     invariant all.places[block] >= 0 and passed == all.count_before(block)
     invariant counts.sum() == passed
 

@@ -128,10 +128,7 @@ fn Arena.unindex_line(edit self, block: Start, next_line: End) {
     }
   }
 
-  proof {
-    unlisting(before.bytes, @bytes, @listed, block, next_line)
-    writing_spare_bytes(before, @bytes)
-  }
+  proof writing_spare_bytes(before, @bytes)
 
   @listed = proof_only(@listed.with_item_at(block, false))
 }

@@ -349,8 +349,6 @@ proof fn requeuing(before: Ring, vacated: Arena, start: Int, gap: Int, end: Int)
   spec place = all.place_for(before.has_front_in(start, end))
   spec after = if gap < end { all.with_block(gap, place) } else { all }
   claim after.has_requeued(before, start, gap, end)
-
-  follow_links(all, vacated.bytes, all_blocks, head)
 }
 
 // The run start..end was vacated, and all of it from `gap` on is free again.

@@ -30,30 +30,3 @@ proof fn keeping_index(before: [u8; capacity], after: [u8; capacity], listed: [B
   require every at in index_at..index_at + page_count { after[at] == before[at] }
   claim has_index(after, listed)
 }
-
-proof fn unlisting(
-  before: [u8; capacity],
-  after: [u8; capacity],
-  listed: [Bool],
-  block: Int,
-  next: Int,
-) {
-  spec page = block / page_size
-
-  require has_index(before, listed),
-    listed.size == capacity,
-    0 <= block < next <= capacity,
-    listed[block]
-  require next == capacity or listed[next], every other in block + 1..next { not listed[other] }
-  require differ_within(before, after, index_at + page, index_at + page + 1)
-  require entry_of(after, page)
-    == if entry_of(before, page) != block % page_size / 4 {
-      entry_of(before, page)
-    } else if next < capacity and next / page_size == page {
-      next % page_size / 4
-    } else {
-      Int(no_line)
-    }
-
-  claim has_index(after, listed.with_item_at(block, false))
-}

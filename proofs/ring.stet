@@ -178,13 +178,6 @@ proof fn unlinking(
   }
 
   claim ring.without(block).is_linked(after, queue)
-
-  rest = ring.without(block)
-  prove every other in 0..capacity {
-    if rest.places[other] >= 0 { rest.has_links_at(after, queue, other) }
-  } by {
-    follow_links(ring, before, queue, other)
-  }
 }
 
 // The block goes between two that were next to each other.
@@ -216,8 +209,6 @@ proof fn linking(
   prove longer.is_ordered()
   prove every other in 0..capacity {
     if longer.places[other] >= 0 { longer.has_links_at(after, queue, other) }
-  } by {
-    if other != block { follow_links(ring, before, queue, other) }
   }
 }
 

@@ -209,9 +209,6 @@ proof fn writing_spare_bytes(before: Arena, after: [u8; capacity]) {
   claim before.queues.all.is_linked(after, all_blocks)
   claim before.queues.large.is_linked(after, large_blocks)
   claim if keeps_index { has_index(after, before.listed) }
-
-  keeping_links(before.queues.all, before.bytes, after, all_blocks)
-  keeping_links(before.queues.large, before.bytes, after, large_blocks)
 }
 
 // Writing one queue's links disturbs nothing else.
@@ -276,8 +273,6 @@ proof fn dropping_a_gap(arena: Arena, gap: Int) {
 
   spec layout = arena.layout.without_gap(gap)
   claim Arena { ..arena, layout }.is_intact()
-
-  prove every block in 0..capacity { layout.is_tagged_at(arena.bytes, block) }
 }
 
 // The three ways in which both queues change together keep them in step.
@@ -312,9 +307,6 @@ proof fn unqueuing_a_gap(before: Arena, after: Queues, gap: Int) {
   require identical(after.large, if large.has(gap) { large.without(gap) } else { large })
 
   claim before.layout.without_gap(gap).is_queued(after, before.large_size())
-
-  prove all.is_ordered() and large.is_ordered()
-  prove after.are_in_step()
 }
 
 proof fn turning_queues(before: Arena, after: Queues, gap: Int) {
