@@ -36,7 +36,8 @@ demo/main.stet is the start of an editor, and prints the blocks as its lines gro
 
 - **Refusals.** `add`, `allocate`, `resize` and `splice` fail with `NoRoom` if no run of free space could hold the line. The heap never moves other lines to make room. Shortening a line always works, and never moves it.
 - **Growth.** A line takes over the free space just after it. If that's too little, it slides back into the free space just before it, or failing that, moves to another block.
-- **Offsets.** Keep one copy of each, and pass that one with `edit`. A call panics, before it changes anything, if no line starts at its offset or a splice's range isn't inside its line. But once another line has been put at a freed offset, the offset means that line.
+- **Offsets.** Keep one copy of each, and pass that one with `edit`. A call panics, before it changes anything, if no line starts at its offset or a splice's range isn't inside its line. But if a line is freed or moves, and another is put at its old offset, the offset means that line.
+- **Your program's rules.** Since a call can panic, your program can say `must only panic explicitly` and `must terminate`, but not `must not panic`. A size is a `Size`, so one that's negative or over 2^56 panics in your own code, before the call.
 
 ## Space and time
 A line costs 4 bytes of tags, and its block is rounded up to a multiple of 4, and to at least 8. A remainder of 4 bytes is too small to split off, and stays with the line. The heap keeps 264 bytes for itself, so the longest line is `max_line_size`, 65,268 bytes.
@@ -71,7 +72,7 @@ Proved of the calls:
 - **Panics.** A call panics exactly when no line starts at its offset, or a splice's range isn't inside its line. None of the heap's own indexes or sums can go out of range, and every loop ends.
 - **Memory.** No call but `blocks()` takes memory from the system's heap, in a native build.
 
-Checked at run time: your offsets and splice ranges. No check can tell that an offset you kept after freeing it has since been given to another line. Some of the heap's own range checks are still compiled in, though they can't fail. Your program's release doesn't prove the package again, so its report still lists those.
+Checked at run time: your offsets and splice ranges. No check can tell that an offset you kept after its line was freed or moved has since been given to another line. Some of the heap's own range checks are still compiled in, though they can't fail. Your program's release doesn't prove the package again, so its report still lists those.
 
 Only tested:
 - Exactly how a block's size is rounded, and when a remainder is split off. A plain heap with no tags (plain.tests) has to agree on every offset and refusal.
