@@ -1,22 +1,29 @@
 # Notes
 
 ## Open questions
-- **Is 64 kilobytes 65,536 bytes, and does "bookkeeping included" go beyond the tags?** Taken as yes to both: all that a heap knows is in one array of 65,536 bytes. The editor's own list of offsets is outside it.
-- **Does the limit cover the whole `LineHeap` value, or just its array?** Taken as the array. The value has three more bytes, which hold nothing: Stet keeps one for each field that only proofs read. To fit those in too, the array would shrink to 65,532 bytes and the longest line to 65,264, or the proofs would have to be rebuilt with no such fields.
-- **In what order does a search visit the free blocks?** The spec only says that it resumes where the last one stopped. Free blocks wait in a queue, and not in address order, so that a search never steps over lines.
-- **Should a bad offset or range be a failure that the editor can catch?** Taken as no: it's a bug in the editor, so the call panics. That keeps the heap out of programs that say `must not panic`. As a failure, it would have to be handled even when reading a line.
-- **Must a stale offset be noticed once another line has been put there?** Taken as no, since the spec has callers know blocks by offset. Such an offset reads, edits or frees the new line. Telling them apart would take a wider handle, and a count in each line.
+- **May a compaction use some stack?** The ticket rules out the system's heap and a second copy of the array, and gives no other limit. Taken as yes: while it runs, it keeps a table of new offsets there, of 16 KB however long the list is.
 
 ## Rules that must always hold
-1. A line reads back as I wrote it, however often it or any other line has grown, shrunk or moved.
+1. A line reads back as I wrote it, however often it or any other line has grown, shrunk or moved. After a compaction, a listed line does so through its updated entry, and an unlisted one at its old offset. No line is lost or made.
 2. The blocks cover the array, with no gap and no overlap, and each has its size and state at both ends.
 3. Two free blocks never sit side by side.
 4. If my request is refused, nothing has changed. It's refused only if no run of free space could hold it.
 5. A line that I lengthen stays where it is whenever the free space just after it is enough.
-6. A search starts where the last one stopped.
+6. A search starts where the last one stopped, or after a compaction, with the lowest free block.
 7. An offset at which no line starts can't damage the heap.
+8. If I compact and list every line, at most one free block is left, and the line that I named can grow into all of it without moving.
+9. The heap is only compacted when I ask.
 
 ## Other rules
+- The limit is the array of 65,536 bytes, with all bookkeeping in it. The three unused bytes beside it don't count.
+- Free blocks wait in a queue, and a search visits them in its order.
 - A newly freed block is the last that the next search tries. But if it has merged with the block that would have been tried first, the search starts with it. The same goes for a free block that a resize changes.
 - A new line takes the start of its free block, and the next search starts with what's left.
 - No line is ever at offset 0, so an editor can use that for "no line".
+- A compaction sets each entry of my list to its line's new offset. The list may be empty, in any order, and have repeats and zeros, which stay 0.
+- A line that isn't listed keeps its offset and its whole block. Such lines cut the array into stretches, which listed lines never leave.
+- Listed lines keep their order, and pack against the start of their stretch. Those after the named line, in any stretch, pack against the end. A stretch's free space becomes one block.
+- A listed line ends up in the smallest block for its text. But a stretch whose free space would then be just 4 bytes is left as it is.
+- After any compaction, even one that moves nothing, the free blocks wait in address order.
+- A compaction is never refused. It panics, before it changes anything, if an entry other than 0 isn't a line's offset, or the named place is outside the list or holds 0.
+- A compaction of a thousand lines takes under a millisecond, and one of a full heap under ten, whatever the list's order.
