@@ -133,6 +133,19 @@ fn Arena.unindex_line(edit self, block: Start, next_line: End) {
   @listed = proof_only(@listed.with_item_at(block, false))
 }
 
+// Makes the index anew, for when many lines have moved.
+fn Arena.rebuild_index(edit self) {
+  @bytes[index_at..index_at + page_count].fill(no_line)
+
+  var at: End = own_block_size
+  for _ in 0..max_blocks {
+    if at == capacity { break }
+    found = @tag(at)
+    if not found.is_free() { @index_line(at) }
+    at += found.size()
+  }
+}
+
 fn index_entry(block: End) -> Int { index_at + block / page_size }
 
 fn place_in_page(block: End) -> u8 { u8(block % page_size / alignment) }

@@ -9,6 +9,7 @@ must terminate
 part arena
 part free_queue
 part line_index
+part compaction
 part proofs/layout
 part proofs/ring
 part proofs/index
@@ -195,6 +196,20 @@ pub fn LineHeap.free(edit self, line: Offset) {
   @arena.add_to(line_count_at, -1)
   @arena.forget_latest()
   proof keeping_other_lines(old self, @arena, line, line)
+}
+
+// Closes up the listed lines, and sets each entry to its line's new offset. An entry of 0 stays 0.
+// A line that isn't listed stays put, and no other passes it.
+pub fn LineHeap.compact(edit self, edit lines: [Offset]) {
+  var moves = Moves { slots: [0; max_blocks] }
+  for line in lines {
+    if line == 0 { continue }
+    if not @has(line) { stop_at_bad_offset() }
+    moves.set(Int(line), Int(line))
+  }
+
+  @arena.compact(edit moves)
+  for edit line in lines { line = Offset(u16(moves.of(Int(line)))) }
 }
 
 // Lists every block, in order of offset.

@@ -319,6 +319,112 @@ test "a splice panics at a range that isn't inside its line" {
   }) fails tasks.StopReport { .. }
 }
 
+// Lines A to E, of 20 bytes each, at 264, 288, 312, 336 and 360. B and D have been freed.
+fn three_of_five() -> LineHeap {
+  var heap = LineHeap.new()
+  lines = List.filled_by(5, i => heap.add(letters(i, 20)))
+  for i in [1, 3] { heap.free(lines[i]) }
+  heap
+}
+
+// Returns the list as the compaction leaves it, having read every line back.
+fn LineHeap.compacted(edit self, listed: [Offset]) -> List<Offset> {
+  before = copy self
+  var lines = copy listed
+  @compact(edit lines)
+  for i, line in listed {
+    if line != 0 { expect @text(lines[i]) == before.text(line) }
+  }
+
+  for block in before.blocks() {
+    if block.kind == :line and not listed.has(block.offset) {
+      expect @text(block.offset) == before.text(block.offset) and @blocks().has(block)
+    }
+  }
+
+  expect @usage().lines == before.usage().lines
+  lines
+}
+
+// The size and offset of each free block.
+fn LineHeap.holes(self) -> List<(Int, Int)> {
+  @blocks().filter(block => block.kind == :free).map(block => (block.size, Int(block.offset)))
+}
+
+test "compacting every line leaves one free block, after them" {
+  var heap = three_of_five()
+  expect heap.compacted([360, 264, 312]) == [312, 264, 288]
+  expect heap.holes() == [(65_200, 336)] and not heap.has(360)
+  expect heap.usage() == Usage { lines: 3, text_bytes: 60, free_bytes: 65_200, longest_fit: 65_196 }
+}
+
+test "a compaction updates every copy, and leaves a 0 and an unlisted line alone" {
+  var heap = three_of_five()
+  expect heap.compacted([360, 0, 264, 360]) == [336, 0, 264, 336]
+  expect heap.holes() == [(24, 288), (65_176, 360)]
+  expect heap.allocate(20) == 288
+}
+
+test "a compaction that moves nothing still has the next search start with the lowest block" {
+  var heap = three_of_five(), untouched = three_of_five()
+  expect heap.compacted([]) == []
+  expect heap.blocks() == untouched.blocks()
+  expect heap.allocate(20) == 288 and untouched.allocate(20) == 384
+}
+
+test "a compaction takes back a remainder, unless that's all the free space in its stretch" {
+  var heap = LineHeap.new()
+  var first = heap.add(letters(0, 20))
+  _ = heap.add(letters(1, 20))
+  heap.resize(edit first, 16)
+
+  expect heap.compacted([264]) == [264]
+  expect heap.shape() == [(24, :line), (24, :line), (65_224, :free)]
+  expect heap.compacted([264, 288]) == [264, 284]
+  expect heap.shape() == [(20, :line), (24, :line), (65_228, :free)]
+}
+
+test "two remainders make a free block, even in a full heap" {
+  (full, lines) = packed([12, 12])
+  var heap = copy full, listed = copy lines
+  for i in [0, 1] { heap.resize(edit listed[i], 1) }
+  expect heap.holes() == []
+  expect heap.compacted(listed) == [264, 272, 280]
+  expect heap.holes() == [(8, 65_528)]
+}
+
+test "a compaction joins thousands of scraps, listed from the highest to the lowest" {
+  var heap = LineHeap.new(), kept = List<Offset>()
+  lines = List.filled_by(8159, _ => heap.add(""))
+  for i, line in lines {
+    if i % 2 == 0 { heap.free(line) } else { kept.push(line) }
+  }
+
+  expect heap.allocate(5) fails NoRoom { .. }
+  expect heap.usage().free_bytes == 32_640
+  expect heap.compacted(kept.reversed()) == List.filled_by(4079, i => Offset(u16(32_888 - 8 * i)))
+  expect heap.allocate(32_636) == 32_896
+}
+
+test "a compaction panics at an entry that's free or inside a line" {
+  sim.allow_panics(1)
+  listed: List<Offset> = each([264, 288], [360, 316], [264, 268], [4], [65_535])
+  expect tasks.isolated(() => {
+    var heap = three_of_five(), lines = copy listed
+    heap.compact(edit lines)
+  }) fails tasks.StopReport { .. }
+}
+
+test "the line that was edited last isn't taken for a line once a compaction has moved it" {
+  sim.allow_panics(1)
+  var heap = three_of_five(), stale = Offset(360)
+  heap.resize(edit stale, 19)
+  _ = heap.compacted([264, 312, 360])
+
+  call = each(Call.all)
+  expect tasks.isolated(() => make_call(heap, call, stale)) fails tasks.StopReport { .. }
+}
+
 // The rest of the tests make the same edits to the real heap and the plain one, which have to agree
 // on every offset and every refusal.
 

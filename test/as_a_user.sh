@@ -25,7 +25,9 @@ fn main() {
   heap.resize(edit line, 11)
   heap.text(line)[0] = 'J'
   heap.free(below)
-  text = heap.text(line).utf8_lossy()
+  var lines = [line]
+  heap.compact(edit lines)
+  text = heap.text(lines[0]).utf8_lossy()
   Console.print("{text} {heap.has(below)} {heap.usage().lines} {heap.blocks().size}")
 }
 END
