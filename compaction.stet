@@ -1,8 +1,9 @@
 // Closes up the lines that an editor lists. The others stay put, and cut the array into stretches,
 // which are compacted one at a time from the lowest:
 //
-//     before:  | unlisted | free | A | free | B | C | free | unlisted |
-//     after:   | unlisted | A | B | C |        free        | unlisted |
+//     before:           | unlisted | free | A | free | B | C | free | unlisted |
+//     after:            | unlisted | A | B | C |        free        | unlisted |
+//     or if B is named: | unlisted | A | B |        free        | C | unlisted |
 
 part of lineheap
 
@@ -15,10 +16,12 @@ fn Moves.of(self, block: Int) -> Int { Int(@slots[block / min_block_size]) }
 
 fn Moves.set(edit self, block: Start, now: Start) { @slots[block / min_block_size] = u16(now) }
 
-fn Arena.compact(edit self, edit moves: Moves) {
+// The listed lines before `split` pack against the start of their stretch, and the rest against the
+// end.
+fn Arena.compact(edit self, edit moves: Moves, split: End) {
   var at: End = own_block_size
   for _ in 0..max_blocks {
-    at = @compact_stretch(edit moves, at)
+    at = @compact_stretch(edit moves, at, split)
     if at == capacity { break }
     at += @block_size(at)
   }
@@ -29,14 +32,16 @@ fn Arena.compact(edit self, edit moves: Moves) {
 
 // Returns where the stretch ends. Its free block goes to the back of the queue even if no line
 // moves, so the last stretch leaves the queue in address order.
-fn Arena.compact_stretch(edit self, edit moves: Moves, start: End) -> End {
+fn Arena.compact_stretch(edit self, edit moves: Moves, start: End, split: End) -> End {
   (end, spare) = @measure_stretch(moves, start)
 
   // So few bytes can't be a free block, and have to stay with their line.
   if spare < min_block_size { return end }
 
-  low = @pack_down(edit moves, start, end)
-  @make_free(low, end, false)
+  middle = split.clamp(start, end)
+  low = @pack_down(edit moves, start, middle)
+  high = @pack_up(edit moves, middle, end)
+  @make_free(low, high, false)
   @add_to(free_bytes_at, spare)
   end
 }
@@ -74,6 +79,26 @@ fn Arena.pack_down(edit self, edit moves: Moves, start: End, end: End) -> End {
   }
 
   low
+}
+
+// Packs them against the end, and returns where they start. It goes backward, so that no line lands
+// on one that has yet to move.
+fn Arena.pack_up(edit self, edit moves: Moves, start: End, end: End) -> End {
+  var at = end, high = end
+  for _ in 0..max_blocks {
+    if at == start { break }
+    found = @tag(at - tag_size)
+    at -= found.size()
+    if found.is_free() {
+      @take_gap(at, found.size())
+    } else {
+      text_size = @text_size(at)
+      high -= block_size_for(text_size)
+      @move_line(edit moves, at, high, text_size)
+    }
+  }
+
+  high
 }
 
 // Takes a free block out of the queue, so that lines can be moved over it.

@@ -199,8 +199,9 @@ pub fn LineHeap.free(edit self, line: Offset) {
 }
 
 // Closes up the listed lines, and sets each entry to its line's new offset. An entry of 0 stays 0.
-// A line that isn't listed stays put, and no other passes it.
-pub fn LineHeap.compact(edit self, edit lines: [Offset]) {
+// A line that isn't listed stays put, and no other passes it. `growing` is the place in the list of
+// a line that should have the free space just after it.
+pub fn LineHeap.compact(edit self, edit lines: [Offset], growing: Int? = none) {
   var moves = Moves { slots: [0; max_blocks] }
   for line in lines {
     if line == 0 { continue }
@@ -208,9 +209,17 @@ pub fn LineHeap.compact(edit self, edit lines: [Offset]) {
     moves.set(Int(line), Int(line))
   }
 
-  @arena.compact(edit moves)
+  var split = capacity
+  if growing is some(place) {
+    if not 0 <= place < lines.size or lines[place] == 0 { stop_at_bad_place() }
+    split = Int(lines[place]) + @arena.block_size(Int(lines[place]))
+  }
+
+  @arena.compact(edit moves, split)
   for edit line in lines { line = Offset(u16(moves.of(Int(line)))) }
 }
+
+fn stop_at_bad_place() -> never { panic("the list has no line at the place that's named") }
 
 // Lists every block, in order of offset.
 pub fn LineHeap.blocks(self) -> List<Block> {

@@ -328,10 +328,10 @@ fn three_of_five() -> LineHeap {
 }
 
 // Returns the list as the compaction leaves it, having read every line back.
-fn LineHeap.compacted(edit self, listed: [Offset]) -> List<Offset> {
+fn LineHeap.compacted(edit self, listed: [Offset], growing: Int? = none) -> List<Offset> {
   before = copy self
   var lines = copy listed
-  @compact(edit lines)
+  @compact(edit lines, growing)
   for i, line in listed {
     if line != 0 { expect @text(lines[i]) == before.text(line) }
   }
@@ -356,6 +356,24 @@ test "compacting every line leaves one free block, after them" {
   expect heap.compacted([360, 264, 312]) == [312, 264, 288]
   expect heap.holes() == [(65_200, 336)] and not heap.has(360)
   expect heap.usage() == Usage { lines: 3, text_bytes: 60, free_bytes: 65_200, longest_fit: 65_196 }
+}
+
+test "the named line can grow into all the free space" {
+  var heap = three_of_five()
+  expect heap.compacted([360, 264, 312], growing: 2) == [65_512, 264, 288]
+  expect heap.holes() == [(65_200, 312)]
+
+  var line = Offset(288)
+  expect heap.resize(edit line, 65_221) fails NoRoom { .. }
+  heap.resize(edit line, 65_220)
+  expect line == 288 and heap.text(line)[..20] == letters(2, 20)
+  expect heap.text(264) == letters(0, 20) and heap.text(65_512) == letters(4, 20)
+}
+
+test "the lines after the named one pack against the end of a later stretch too" {
+  var heap = three_of_five()
+  expect heap.compacted([264, 360], growing: 0) == [264, 65_512]
+  expect heap.holes() == [(24, 288), (65_176, 336)]
 }
 
 test "a compaction updates every copy, and leaves a 0 and an unlisted line alone" {
@@ -412,6 +430,16 @@ test "a compaction panics at an entry that's free or inside a line" {
   expect tasks.isolated(() => {
     var heap = three_of_five(), lines = copy listed
     heap.compact(edit lines)
+  }) fails tasks.StopReport { .. }
+}
+
+test "a compaction panics at a named place that's outside the list or holds 0" {
+  sim.allow_panics(1)
+  (listed, place): (List<Offset>, Int) =
+    each(([264, 312], 2), ([264, 312], -1), ([264, 0], 1), ([], 0))
+  expect tasks.isolated(() => {
+    var heap = three_of_five(), lines = copy listed
+    heap.compact(edit lines, place)
   }) fails tasks.StopReport { .. }
 }
 

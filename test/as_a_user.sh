@@ -26,7 +26,7 @@ fn main() {
   heap.text(line)[0] = 'J'
   heap.free(below)
   var lines = [line]
-  heap.compact(edit lines)
+  heap.compact(edit lines, growing: 0)
   text = heap.text(lines[0]).utf8_lossy()
   Console.print("{text} {heap.has(below)} {heap.usage().lines} {heap.blocks().size}")
 }
