@@ -465,6 +465,15 @@ type Step =
   | free(u16)
   | resize(u16, Length)
   | splice(u16, u16, u8, Length)
+  | compact(Listing, u16?)
+
+// Which lines a compaction lists.
+table Listing | share: F64 {
+  every_line  | 1.0
+  most        | 0.9
+  half        | 0.5
+  nothing     | 0.0
+}
 
 type Pair { heap: LineHeap = LineHeap.new(), model: PlainHeap = PlainHeap.new(), refusals: Int = 0 }
 
@@ -517,7 +526,27 @@ fn Pair.apply(edit self, step: Step, edit rng: random.Rng) {
         moved
       })
     }
+    :compact(listing, n) => {
+      var listed = List<Int>()
+      for line in @model.lines {
+        if rng.chance(listing.share) { listed.grow_by(rng.between(1, 2), line.span.start) }
+      }
+
+      listed.grow_by(rng.below(3), 0)
+      rng.shuffle(edit listed)
+      places = List.filled_by(listed.size, i => i).filter(i => listed[i] != 0)
+      @compact(
+        listed,
+        if n is some(i) and places.size > 0 { places[i % places.size] } else { none },
+      )
+    }
   }
+}
+
+fn Pair.compact(edit self, listed: [Int], growing: Int?) {
+  var lines = listed.map(at => Offset(u16(at)))
+  @heap.compact(edit lines, growing)
+  expect lines.map(line => Int(line)) == @model.compact(listed, growing.map(place => listed[place]))
 }
 
 fn Pair.compare(edit self, expected: Int?, request: fn(edit LineHeap) -> Offset fails NoRoom) {
@@ -642,4 +671,54 @@ test "it agrees with the plain heap when it's crowded with hundreds of lines" {
 
   expect pair.model.lines.size > 400 and pair.refusals > 100
   expect pair.heap.accepted_offsets() == pair.model.lines.map(line => line.span.start)
+}
+
+test "it agrees with the plain heap when a crowded heap is compacted now and then" {
+  set_time_limit(120s)
+  var pair = Pair {}, rng = random.new(3)
+  for count in 1..=12_000 {
+    pair.apply(random_step(edit rng), edit rng)
+    if count % 100 == 0 {
+      named: u16? = if rng.chance(0.7) { u16(rng.below(1 << 16)) } else { none }
+      pair.apply(:compact(Listing.all[rng.below(4)], named), edit rng)
+    }
+
+    if count % 50 == 0 { pair.inspect() }
+  }
+
+  expect pair.model.lines.size > 400 and pair.refusals > 100
+  expect pair.heap.accepted_offsets() == pair.model.lines.map(line => line.span.start)
+}
+
+type Piece = tight | padded | hole
+
+// Remainders that decide a stretch's fate are rare in the edits above.
+test "it agrees with the plain heap on every way to compact a full heap of four small blocks" {
+  set_time_limit(120s)
+  var pair = Pair {}, rng = random.new(1)
+  for size in [max_line_size - 48, 8, 8, 8, 8] { pair.apply(:allocate(:long(u16(size))), edit rng) }
+  for i in 1..=4 { pair.apply(:splice(u16(i), 0, 8, :short(8)), edit rng) }
+
+  pieces = List.filled_by(4, _ => each(Piece.all))
+  for i, piece in pieces {
+    if piece == :padded { pair.apply(:resize(u16(i + 1), :short(3)), edit rng) }
+  }
+
+  for i, piece in reverse pieces {
+    if piece == :hole { pair.apply(:free(u16(i + 1)), edit rng) }
+  }
+
+  lines = pair.model.lines[1..].map(line => line.span.start)
+  for chosen in 0..1 << lines.size {
+    var listed = List<Int>()
+    for i, line in lines {
+      if (chosen >> i) % 2 == 1 { listed.push(line) }
+    }
+
+    for place in 0..=listed.size {
+      var compacted = copy pair
+      compacted.compact(listed, if place < listed.size { place } else { none })
+      compacted.inspect()
+    }
+  }
 }

@@ -57,6 +57,38 @@ pub fn PlainHeap.free(edit self, offset: Int) {
   @requeue(gap, gap)
 }
 
+// Returns the list with its new offsets. `named` is the offset of a line.
+pub fn PlainHeap.compact(edit self, listed: [Int], named: Int?) -> List<Int> {
+  before = copy @lines
+  is_listed = Set.of(listed)
+  var first = 0
+  for i in 0..=before.size {
+    if i == before.size or not is_listed.has(before[i].span.start) {
+      @pack(first, i, named else array_size)
+      first = i + 1
+    }
+  }
+
+  @queue = List.filled_by(@lines.size + 1, i => @between(i, i)).filter(gap => gap.start < gap.end)
+  new_offsets =
+    Map.of_pairs(List.filled_by(before.size, i => (before[i].span.start, @lines[i].span.start)))
+  listed.map(offset => if offset == 0 { 0 } else { new_offsets[offset] })
+}
+
+// Closes up the lines first..last, which are a whole stretch.
+fn PlainHeap.pack(edit self, first: Int, last: Int, named: Int) {
+  stretch = @between(first, last)
+  free = stretch.end - stretch.start - @lines[first..last].sum(line => cost(line.text))
+  if free == 4 { return }
+
+  var at = stretch.start
+  for edit line in @lines[first..last] {
+    start = if line.span.start > named { at + free } else { at }
+    line.span = Span { start, end: start + cost(line.text) }
+    at += cost(line.text)
+  }
+}
+
 pub fn PlainHeap.text(self, offset: Int) -> List<u8> { @lines[@position(offset)].text }
 
 // Puts a line at the start of a span that has no other.
@@ -81,11 +113,13 @@ fn PlainHeap.requeue(edit self, span: Span, new_gap: Span?) {
   }
 }
 
-// From the end of the line before this one to the start of the line after it.
-fn PlainHeap.surroundings(self, at: Int) -> Span {
+fn PlainHeap.surroundings(self, at: Int) -> Span { @between(at, at + 1) }
+
+// From the end of the line before the lines first..last to the start of the line after them.
+fn PlainHeap.between(self, first: Int, last: Int) -> Span {
   Span {
-    start: if at > 0 { @lines[at - 1].span.end } else { first_offset },
-    end: if at + 1 < @lines.size { @lines[at + 1].span.start } else { array_size },
+    start: if first > 0 { @lines[first - 1].span.end } else { first_offset },
+    end: if last < @lines.size { @lines[last].span.start } else { array_size },
   }
 }
 
