@@ -31,18 +31,48 @@ demo/main.stet is the start of an editor, and prints the blocks as its lines gro
 | `resize(edit line, size)` | Cuts the line short, or lengthens it with zeros. |
 | `splice(edit line, from, to, text)` | Replaces the bytes `from..to`. For text from the same heap, pass `copy heap.text(other)`. |
 | `free(line)` | Frees the line. |
+| `compact(edit lines, growing)` | Closes up the listed lines, and updates the list. `growing` can be left out. |
 | `has(offset)` | Says whether a line starts at this offset. |
 | `usage()`, `blocks()` | Count the lines and the free space, and list every block. |
 
-- **Refusals.** `add`, `allocate`, `resize` and `splice` fail with `NoRoom` if no run of free space could hold the line. The heap never moves other lines to make room. Shortening a line always works, and never moves it.
+- **Refusals.** `add`, `allocate`, `resize` and `splice` fail with `NoRoom` if no run of free space could hold the line. They never move other lines to make room. Shortening a line always works, and never moves it.
 - **Growth.** A line takes over the free space just after it. If that's too little, it slides back into the free space just before it, or failing that, moves to another block.
 - **Offsets.** Keep one copy of each, and pass that one with `edit`. A call panics, before it changes anything, if no line starts at its offset or a splice's range isn't inside its line. But if a line is freed or moves, and another is put at its old offset, the offset means that line.
 - **Your program's rules.** Since a call can panic, your program can say `must only panic explicitly` and `must terminate`, but not `must not panic`. A size is a `Size`, so one that's negative or over 2^56 panics in your own code, before the call.
 
+## Compacting after a refusal
+When the free space is all in scraps, compact the heap and try the edit again. Pass your list of offsets, and the place in it of the line that you want to lengthen. For a new line, name no place.
+
+```stet
+import you/lineheap { LineHeap, Offset }
+
+type Document { heap: LineHeap, lines: List<Offset> }
+
+fn Document.insert(edit self, row: Int, column: Int, text: Str) {
+  @heap.splice(edit @lines[row], column, column, text) catch _ {
+    @heap.compact(edit @lines, growing: row)
+    @heap.splice(edit @lines[row], column, column, text)  // If this is refused too, the call fails.
+  }
+}
+```
+
+- **The list** can be in any order. Each entry is set to its line's new offset, even a repeated one, and a 0 stays 0. A copy of a listed offset that you keep outside the list goes stale.
+- **Unlisted lines,** such as a clipboard's, keep their offsets and blocks, and cut the array into stretches. Listed lines keep their order and their stretch, and pack against its start, so its free space becomes one block.
+- **The named line** has its stretch's free space just after it, since the listed lines after it pack against the end of their stretches instead.
+- **Padding.** Each listed line gets the smallest block for its text. But a stretch that would have just 4 bytes free is left as it is.
+- **Searches** then start with the lowest free block, and go on in address order.
+- **Mistakes.** A compaction is never refused. It panics, before it changes anything, if an entry is neither 0 nor a line's offset, or the named place is outside the list or holds 0.
+
+What's still refused afterward:
+- If you listed every line, a line that the heap is too full for: a new one that's longer than `usage().longest_fit`, or the named one if its own block and all the free bytes together can't hold it.
+- If you left some out, also a line that no single stretch has room for, however much is free in all of them. The named line can have its own block and its stretch's free space, or move to another stretch's.
+- A line that you didn't name may have no free space beside it. It then has to move, and needs a free block that holds all of it.
+- A stretch's last 4 spare bytes stay with the line that has them, and no other can use them.
+
 ## Space and time
 A line costs 4 bytes of tags, and its block is rounded up to a multiple of 4, and to at least 8. A remainder of 4 bytes is too small to split off, and stays with the line. The heap keeps 264 bytes for itself, so the longest line is `max_line_size`, 65,268 bytes.
 
-A `LineHeap` takes 65,539 bytes: the array, and three unused bytes that stand in for its proofs' data. One that's allocated by itself, as in a `Box`, is rounded up to 69,632. Only `blocks()` allocates any more.
+A `LineHeap` takes 65,539 bytes: the array, and three unused bytes that stand in for its proofs' data. One that's allocated by itself, as in a `Box`, is rounded up to 69,632. Only `blocks()` allocates any more. While `compact` runs, it keeps a table of 16 KB on the stack.
 
 | A million edits | Time | Script |
 |-|-|-|
@@ -51,6 +81,8 @@ A `LineHeap` takes 65,539 bytes: the array, and three unused bytes that stand in
 | Each to a line picked at random, in either kind of heap | 55 ms | test/million_edits.stet |
 
 To time a hundred sessions, run `stet build test/sessions.stet -o tmp/sessions && tmp/sessions 100`. test/odd_loads.stet times tiny heaps, thousands of scraps and the longest line.
+
+A compaction takes about 0.05 ms for a thousand lines and 1 ms for a heap full of the smallest, in any order (test/compactions.stet).
 
 The line that was edited last is the quickest to reach. A search never looks at lines. A refusal and `usage()` usually look only at the largest few free blocks, and at worst at all of them.
 

@@ -424,6 +424,29 @@ test "a compaction joins thousands of scraps, listed from the highest to the low
   expect heap.allocate(32_636) == 32_896
 }
 
+// This is README.md's example.
+type Document { heap: LineHeap, lines: List<Offset> }
+
+fn Document.insert(edit self, row: Int, column: Int, text: Str) {
+  @heap.splice(edit @lines[row], column, column, text) catch _ {
+    @heap.compact(edit @lines, growing: row)
+    @heap.splice(edit @lines[row], column, column, text)
+  }
+}
+
+test "an editor that compacts and tries again is only refused when its stretch is full" {
+  (full, lines) = packed([40, 8, 8, 8, 40])
+  var heap = copy full
+  for i in [0, 4] { heap.free(lines[i]) }
+
+  // The line above the one that grows is either listed, or held elsewhere.
+  (above, most) = each((lines[1], 80), (Offset(0), 40))
+  var document = Document { heap, lines: [above, lines[2], lines[3], lines[5]] }
+  for _ in 0..most { document.insert(1, 4, "x") }
+  expect document.insert(1, 4, "x") fails NoRoom { .. }
+  expect document.heap.text(document.lines[1]) == letters(2, 4) + List.filled(most, u8('x'))
+}
+
 test "a compaction panics at an entry that's free or inside a line" {
   sim.allow_panics(1)
   listed: List<Offset> = each([264, 288], [360, 316], [264, 268], [4], [65_535])
