@@ -135,11 +135,28 @@ fn Arena.unindex_line(edit self, block: Start, next_line: End) {
 
 // Makes the index anew, for when many lines have moved.
 fn Arena.rebuild_index(edit self) {
+  proved require @is_sound(), @layout.is_covered()
+  claim @is_sound() and @lists_its_lines()
+  claim differ_within(old @bytes, @bytes, index_at, index_at + page_count)
+
   @bytes[index_at..index_at + page_count].fill(no_line)
+  proof writing_spare_bytes(old self, @bytes)
+  @listed = proof_only(range_list(0, capacity).map(_ => false))
 
   var at: End = own_block_size
-  for _ in 0..max_blocks {
+  for passed in 0..max_blocks {
+    invariant passed * min_block_size < at and @layout.is_boundary(at)
+    invariant @is_sound() and differ_within(old @bytes, @bytes, index_at, index_at + page_count)
+    invariant every block in 0..capacity {
+      @listed[block] == (block < at and @layout.lines[block] > 0)
+    }
+
     if at == capacity { break }
+    proof {
+      step_over(@layout, at)
+      read_tags(self, at)
+    }
+
     found = @tag(at)
     if not found.is_free() { @index_line(at) }
     at += found.size()

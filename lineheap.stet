@@ -15,6 +15,8 @@ part proofs/ring
 part proofs/index
 part proofs/soundness
 part proofs/changes
+part proofs/moves
+part proofs/packing
 
 import ./tag { BlockSize, Tag, alignment, block_size_for, min_block_size, tag_size }
 
@@ -202,24 +204,11 @@ pub fn LineHeap.free(edit self, line: Offset) {
 // A line that isn't listed stays put, and no other passes it. `growing` is the place in the list of
 // a line that should have the free space just after it.
 pub fn LineHeap.compact(edit self, edit lines: [Offset], growing: Int? = none) {
-  var moves = Moves { slots: [0; max_blocks] }
-  for line in lines {
-    if line == 0 { continue }
-    if not @has(line) { stop_at_bad_offset() }
-    moves.set(Int(line), Int(line))
-  }
-
-  var split = capacity
-  if growing is some(place) {
-    if not 0 <= place < lines.size or lines[place] == 0 { stop_at_bad_place() }
-    split = Int(lines[place]) + @arena.block_size(Int(lines[place]))
-  }
-
+  var moves = @arena.checked_moves(lines)
+  split = @arena.checked_split(lines, growing)
   @arena.compact(edit moves, split)
-  for edit line in lines { line = Offset(u16(moves.of(Int(line)))) }
+  moves.update(edit lines)
 }
-
-fn stop_at_bad_place() -> never { panic("the list has no line at the place that's named") }
 
 // Lists every block, in order of offset.
 pub fn LineHeap.blocks(self) -> List<Block> {
