@@ -17,6 +17,7 @@ part proofs/soundness
 part proofs/changes
 part proofs/moves
 part proofs/packing
+part proofs/compacted
 
 import ./tag { BlockSize, Tag, alignment, block_size_for, min_block_size, tag_size }
 
@@ -204,10 +205,21 @@ pub fn LineHeap.free(edit self, line: Offset) {
 // A line that isn't listed stays put, and no other passes it. `growing` is the place in the list of
 // a line that should have the free space just after it.
 pub fn LineHeap.compact(edit self, edit lines: [Offset], growing: Int? = none) {
+  claim (old self).accepts(old lines, growing)
+  claim @has_moved(old self, old lines, lines) and @keeps_unlisted(old self, old lines, lines)
+  claim @arena.layout.has_grown(old @arena.layout, 0, 0)
+  claim before stop_at_bad_offset { not (old @arena.layout).has_lines(old lines) }
+  claim before stop_at_bad_place { not is_good_place(old lines, growing) }
+  claim before Arena.compact { (old self).accepts(old lines, growing) }
+  claim before Moves.update { (old self).accepts(old lines, growing) }
+  claim never panics except [stop_at_bad_offset, stop_at_bad_place]
+  claim never allocates
+
   var moves = @arena.checked_moves(lines)
   split = @arena.checked_split(lines, growing)
   @arena.compact(edit moves, split)
   moves.update(edit lines)
+  proof reading_back(old self, self, moves, old lines, lines)
 }
 
 // Lists every block, in order of offset.
@@ -346,6 +358,40 @@ pub spec fn LineHeap.has_rewritten(
         and not before.is_line(made)
         and before.arena.would_move_to(Int(gone), Int(made), text.size)
     }
+}
+
+// Every entry is 0 or a line's offset, and a place that's named has a line.
+pub spec fn LineHeap.accepts(self, lines: [Offset], growing: Int?) -> Bool {
+  @arena.layout.has_lines(lines) and is_good_place(lines, growing)
+}
+
+// Each entry leads to the text that it did, or is still 0, and they're in the same order.
+pub spec fn LineHeap.has_moved(self, before: LineHeap, was: [Offset], now: [Offset]) -> Bool {
+  was.size == now.size
+    and (every i in 0..was.size {
+      if was[i] == 0 {
+        now[i] == 0
+      } else {
+        @is_line(now[i]) and @text_of(now[i]) == before.text_of(was[i])
+      }
+    })
+    and (every i in 0..was.size {
+      every j in 0..was.size { (now[i] < now[j]) == (was[i] < was[j]) }
+    })
+}
+
+// Apart from those in the lists, there are the same lines, with the same text and blocks. No listed
+// line has passed one.
+pub spec fn LineHeap.keeps_unlisted(self, before: LineHeap, was: [Offset], now: [Offset]) -> Bool {
+  was.size == now.size and every other: Offset {
+    is_unlisted = before.is_line(other) and not was.has(other)
+    is_unlisted == (@is_line(other) and not now.has(other))
+      and if is_unlisted {
+        @text_of(other) == before.text_of(other)
+          and @arena.layout.lines[Int(other)] == before.arena.layout.lines[Int(other)]
+          and every i in 0..was.size { (now[i] < other) == (was[i] < other) }
+      }
+  }
 }
 
 // Whether this is a line's block or a free one, as it says, and of the size that it says.
