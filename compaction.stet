@@ -141,6 +141,7 @@ fn Arena.compact_stretch(edit self, edit moves: Moves, start: End, split: End) -
   spec parted = self
   proof {
     parting(first, between, @stage(moves), split, start, low, high, end)
+    having_room(moves.outset, start, end)
     filling_a_stretch(moves.outset, first, @stage(moves), split, start, low, high, end)
     queuing_a_stretch(old self, self, start, low, end)
   }

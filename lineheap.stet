@@ -208,6 +208,9 @@ pub fn LineHeap.compact(edit self, edit lines: [Offset], growing: Int? = none) {
   claim (old self).accepts(old lines, growing)
   claim @has_moved(old self, old lines, lines) and @keeps_unlisted(old self, old lines, lines)
   claim @arena.layout.has_grown(old @arena.layout, 0, 0)
+  claim @has_closed_up(old self, old lines, lines, growing)
+  claim @searches_in_address_order()
+  claim if (old self).is_all_in(old lines) { @has_pooled_free_space(lines, growing) }
   claim before stop_at_bad_offset { not (old @arena.layout).has_lines(old lines) }
   claim before stop_at_bad_place { not is_good_place(old lines, growing) }
   claim before Arena.compact { (old self).accepts(old lines, growing) }
@@ -219,7 +222,11 @@ pub fn LineHeap.compact(edit self, edit lines: [Offset], growing: Int? = none) {
   split = @arena.checked_split(lines, growing)
   @arena.compact(edit moves, split)
   moves.update(edit lines)
-  proof reading_back(old self, self, moves, old lines, lines)
+  proof {
+    reading_back(old self, self, moves, old lines, lines)
+    closing_up(old self, self, moves, old lines, lines, growing)
+    if (old self).is_all_in(old lines) { pooling(old self, self, old lines, lines, growing) }
+  }
 }
 
 // Lists every block, in order of offset.
@@ -392,6 +399,52 @@ pub spec fn LineHeap.keeps_unlisted(self, before: LineHeap, was: [Offset], now: 
           and every i in 0..was.size { (now[i] < other) == (was[i] < other) }
       }
   }
+}
+
+// No listed line has a free block before it, or if it's after the named one, after it. Each has the
+// smallest block for its text, unless its stretch would have had just 4 bytes free.
+pub spec fn LineHeap.has_closed_up(
+  self,
+  before: LineHeap,
+  was: [Offset],
+  now: [Offset],
+  growing: Int?,
+) -> Bool {
+  outset = Outset { layout: before.arena.layout, bytes: before.arena.bytes, listed: listed_in(was) }
+  layout = @arena.layout
+  was.size == now.size and every i in 0..was.size {
+    block = Int(now[i])
+    is_after_named = growing is some(place) and 0 <= place < was.size and was[i] > was[place]
+    was[i] == 0
+      or (not layout.is_free(if is_after_named { block + layout.lines[block] } else { block - 1 })
+        and layout.has_compacted_size(outset, Int(was[i]), block))
+  }
+}
+
+pub spec fn LineHeap.searches_in_address_order(self) -> Bool {
+  every a in 0..capacity {
+    every b in 0..capacity {
+      if a < b and @arena.layout.gaps[a] > 0 and @arena.layout.gaps[b] > 0 {
+        @arena.queues.all.places[a] < @arena.queues.all.places[b]
+      }
+    }
+  }
+}
+
+pub spec fn LineHeap.is_all_in(self, lines: [Offset]) -> Bool {
+  every line: Offset {
+    if @is_line(line) { lines.has(line) }
+  }
+}
+
+// There's at most one free block, and a line that's named can grow into all of it where it is.
+pub spec fn LineHeap.has_pooled_free_space(self, lines: [Offset], growing: Int?) -> Bool {
+  layout = @arena.layout
+  layout.gaps.count(size => size > 0) <= 1
+    and if growing is some(place) {
+      0 <= place < lines.size
+        and @room_in_place(lines[place]) == layout.lines[Int(lines[place])] + layout.gaps.sum() - 4
+    }
 }
 
 // Whether this is a line's block or a free one, as it says, and of the size that it says.

@@ -65,3 +65,15 @@ pub fn free_then_add_back(edit heap: LineHeap, line: Offset) -> Offset fails NoR
   heap.free(line)
   heap.add(text)
 }
+
+// An editor that lists every line can then lengthen the one that it names by all the free bytes,
+// and the line stays where it is.
+pub fn compact_then_grow(edit heap: LineHeap, edit lines: [Offset], row: Int) -> Bool fails NoRoom {
+  claim if (old heap).is_all_in(old lines) { succeeds and result }
+
+  heap.compact(edit lines, row)
+  line = lines[row]
+  size = heap.text(line).size + heap.usage().free_bytes
+  heap.resize(edit lines[row], size)
+  lines[row] == line
+}

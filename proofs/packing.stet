@@ -90,6 +90,24 @@ proof fn being_cramped(outset: Outset, start: Int, end: Int) {
   claim every block in start..end { outset.is_cramped(block) }
 }
 
+// A block is only in one stretch.
+proof fn having_room(outset: Outset, start: Int, end: Int) {
+  require outset.layout.is_consistent(), outset.layout.is_covered()
+  require outset.is_stretch(start, end), outset.layout.spare_in(start, end) != 4
+  claim every block in start..end { not outset.is_cramped(block) }
+
+  prove every from in 0..=capacity {
+    every to in 0..=capacity {
+      if outset.is_stretch(from, to) and from < end and start < to { from == start and to == end }
+    }
+  } by {
+    if outset.is_stretch(from, to) {
+      if from > own_block_size { look_back(outset.layout, from) }
+      if start > own_block_size { look_back(outset.layout, start) }
+    }
+  }
+}
+
 spec fn Layout.agrees_at(self, other: Layout, at: Int) -> Bool {
   require 0 <= at < capacity
 
@@ -221,12 +239,23 @@ spec fn Layout.split_for(self, lines: [Offset], growing: Int?) -> Int {
   }
 }
 
-// This listed line has no gap on the side that it packs toward, and no remainder unless it must.
+// A listed line has its smallest block, unless its stretch has been left as it was.
+spec fn Layout.has_compacted_size(self, outset: Outset, origin: Int, block: Int) -> Bool {
+  require 0 <= block < capacity
+
+  if outset.is_cramped(origin) {
+    block == origin and @lines[block] == outset.layout.lines[block]
+  } else {
+    @lines[block] == smallest_block(@texts[block])
+  }
+}
+
+// This listed line has no gap on the side that it packs toward.
 spec fn Layout.is_packed_at(self, outset: Outset, split: Int, origin: Int, block: Int) -> Bool {
   require 0 <= block < capacity
 
   not @is_free(if origin < split { block - 1 } else { block + @lines[block] })
-    and (@lines[block] == smallest_block(@texts[block]) or outset.is_cramped(origin))
+    and @has_compacted_size(outset, origin, block)
 }
 
 spec fn Stage.is_packed_below(self, outset: Outset, split: Int, limit: Int) -> Bool {
@@ -341,6 +370,7 @@ spec fn Stage.has_parted(
         and if @layout.lines[at] > 0 {
           @layout.lines[at] == smallest_block(@layout.texts[at])
             and at + @layout.lines[at] <= end
+            and start <= @origins.of[at] < end
             and (@origins.of[at] < split) == (at < low)
         }
     }
@@ -381,6 +411,7 @@ proof fn filling_a_stretch(
   require before.is_packed_below(outset, split, start), before.is_walled_at(outset, start)
   require before.is_untouched(outset, start, capacity), end == capacity or outset.is_fixed(end)
   require parted.has_parted(before, split, start, low, high, end)
+  require every block in start..end { not outset.is_cramped(block) }
 
   spec after = Stage { ..parted, layout: parted.layout.with_gap(low, high) }
   claim parted.layout.can_be_gap(low, high) and after.layout.is_covered()
