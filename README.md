@@ -100,14 +100,16 @@ Proved of the calls:
 - **Searches.** A new line takes the first free block in the queue that fits, and the next search goes on from there. Freeing a line, or resizing one in place, leaves the next search starting with the same block or what it has merged into, unless the line has taken all of it.
 - **The queue's order.** A free block that's made or changed by `free`, or by a line that stays or slides back, goes to the back of the queue, or to the front if it replaces the front block. The others keep their order. A line that moves to another block leaves the queue as if it had been added anew and then freed, so its search is resumed too.
 - **Space.** A line's block has at most 8 bytes besides its text and tags. A freed line can be added back at once, and a heap with no lines has room for the longest one.
+- **Compaction.** Each entry leads to the text that it did, and a 0 stays 0. An unlisted line keeps its offset, text and block. No line is lost or made, and none passes another. A listed line has no free block on the side that it packs toward, and has its smallest block, unless its stretch would have just 4 bytes free, when it stays as it was. The free blocks are then queued in address order. If every line was listed, there's at most one, and the named line can grow into all of it without moving.
 - **Reports.** `has` accepts exactly the offsets of lines, even if some text looks like tags. `blocks()` and `usage()` are exact.
-- **Panics.** A call panics exactly when no line starts at its offset, or a splice's range isn't inside its line. None of the heap's own indexes or sums can go out of range, and every loop ends.
+- **Panics.** A call panics exactly when no line starts at its offset, a splice's range isn't inside its line, or a compaction's list or named place is wrong. A compaction only starts to change the heap or the list once it can't panic. None of the heap's own indexes or sums can go out of range, and every loop ends.
 - **Memory.** No call but `blocks()` takes memory from the system's heap, in a native build.
 
-Checked at run time: your offsets and splice ranges. No check can tell that an offset you kept after its line was freed or moved has since been given to another line. Some of the heap's own range checks are still compiled in, though they can't fail. Your program's release doesn't prove the package again, so its report still lists those.
+Checked at run time: your offsets, splice ranges and named places. No check can tell that an offset you kept after its line was freed or moved has since been given to another line. Some of the heap's own range checks are still compiled in, though they can't fail. Your program's release doesn't prove the package again, so its report still lists those.
 
 Only tested:
-- Exactly how a block's size is rounded, and when a remainder is split off. A plain heap with no tags (plain.tests) has to agree on every offset and refusal.
+- Exactly how calls other than `compact` round a block's size, and when they split off a remainder. A plain heap with no tags (plain.tests) has to agree on every offset and refusal, through compactions too.
+- How long a compaction takes. Its use of the stack was only measured by hand.
 - The size of a `LineHeap`.
 - How many free blocks count as large, which only affects speed.
 - That the editing sessions give the same offsets, refusals and usage figures as the heap did before it was tuned.

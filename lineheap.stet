@@ -213,10 +213,12 @@ pub fn LineHeap.compact(edit self, edit lines: [Offset], growing: Int? = none) {
   claim if (old self).is_all_in(old lines) { @has_pooled_free_space(lines, growing) }
   claim before stop_at_bad_offset { not (old @arena.layout).has_lines(old lines) }
   claim before stop_at_bad_place { not is_good_place(old lines, growing) }
-  claim before Arena.compact { (old self).accepts(old lines, growing) }
-  claim before Moves.update { (old self).accepts(old lines, growing) }
   claim never panics except [stop_at_bad_offset, stop_at_bad_place]
   claim never allocates
+
+  // Only these two change anything, so a panic comes first.
+  claim before Arena.compact { (old self).accepts(old lines, growing) }
+  claim before Moves.update { (old self).accepts(old lines, growing) }
 
   var moves = @arena.checked_moves(lines)
   split = @arena.checked_split(lines, growing)
