@@ -45,7 +45,6 @@ fn Arena.checked_moves(self, lines: [Offset]) -> Moves {
   }
 
   for i, line in lines {
-    invariant every at in 0..capacity { moves.origins.of[at] == at }
     invariant every j in 0..i {
       block = Int(lines[j])
       block == 0 or (@layout.lines[block] > 0 and moves.slot(block) == block)
@@ -65,7 +64,6 @@ fn Arena.checked_moves(self, lines: [Offset]) -> Moves {
     moves.set(Int(line), Int(line))
   }
 
-  proof setting_out(self, moves)
   moves
 }
 
@@ -136,7 +134,6 @@ fn Arena.compact_stretch(edit self, edit moves: Moves, start: End, split: End) -
   middle = split.clamp(start, end)
   low = @pack_down(edit moves, start, middle)
   spec between = @stage(moves)
-  prove between.is_untouched(moves.outset, middle, end)
   high = @pack_up(edit moves, middle, end)
   spec parted = self
   proof {

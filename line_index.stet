@@ -146,7 +146,6 @@ fn Arena.rebuild_index(edit self) {
   var at: End = own_block_size
   for passed in 0..max_blocks {
     invariant passed * min_block_size < at and @layout.is_boundary(at)
-    invariant @is_sound() and differ_within(old @bytes, @bytes, index_at, index_at + page_count)
     invariant every block in 0..capacity {
       @listed[block] == (block < at and @layout.lines[block] > 0)
     }

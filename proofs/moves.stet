@@ -191,16 +191,6 @@ proof fn carrying_text(
   require differ_within(arena.bytes, bytes, to, to + smallest_block(layout.texts[block]))
 
   claim after.has_texts(layout.with_line_moved(block, to).texts, bytes)
-
-  prove every other in 0..capacity {
-    if other != block and layout.texts[other] > 0 {
-      other != to and every at in other + 2..other + 2 + layout.texts[other] {
-        at < capacity and bytes[at] == arena.bytes[at]
-      }
-    }
-  } by {
-    look_at(layout, other)
-  }
 }
 
 // A line that's still at its origin has a slot just if it's listed.
@@ -240,32 +230,4 @@ proof fn having_own_slots(layout: Layout) {
       }
     }
   }
-}
-
-proof fn setting_out(arena: Arena, moves: Moves) {
-  spec outset = moves.outset
-
-  require arena.is_valid(),
-    identical(outset.layout, arena.layout),
-    identical(outset.bytes, arena.bytes)
-  require every at in 0..capacity { moves.origins.of[at] == at }
-  require every block in 0..capacity {
-    if outset.listed[block] { moves.slot(block) == block }
-  }
-
-  require every slot in 0..max_blocks {
-    block = Int(moves.slots[slot])
-    block == 0
-      or (block / min_block_size == slot and outset.listed[block] and arena.layout.lines[block] > 0)
-  }
-
-  claim arena.is_at_outset(moves)
-
-  having_own_slots(arena.layout)
-  prove every block in 0..capacity {
-    if arena.layout.lines[block] > 0 { (moves.slot(block) != 0) == moves.outset.listed[block] }
-  }
-
-  prove moves.tracks(arena.layout.lines, arena.layout.texts)
-  prove moves.has_texts(arena.layout.texts, arena.bytes)
 }

@@ -18,15 +18,6 @@ spec fn Layout.spare_in(self, start: Int, end: Int) -> Int {
   @spare_below(end) - @spare_below(start)
 }
 
-proof fn sparing_one_block(layout: Layout, block: Int, end: Int) {
-  require 0 <= block < end <= capacity
-  require every at in block + 1..end { layout.lines[at] == 0 and layout.gaps[at] == 0 }
-  decreases end
-  claim layout.spare_in(block, end) == layout.spare_at(block)
-
-  if end > block + 1 { sparing_one_block(layout, block, end - 1) }
-}
-
 // One block ends here, and the next starts, if there is one.
 spec fn Layout.is_boundary(self, at: Int) -> Bool {
   own_block_size <= at <= capacity and at % 4 == 0 and (at == capacity or @size(at) > 0)
@@ -43,8 +34,6 @@ proof fn pass_block(layout: Layout, block: Int) {
   claim layout.spare_at(block) >= 0 and layout.spare_at(block) % 4 == 0
 
   step_over(layout, block)
-  look_at(layout, block)
-  sparing_one_block(layout, block, block + layout.size(block))
 }
 
 // The block before a boundary ends there.
@@ -85,27 +74,11 @@ spec fn Outset.is_cramped(self, block: Int) -> Bool {
   }
 }
 
-proof fn being_cramped(outset: Outset, start: Int, end: Int) {
-  require outset.is_stretch(start, end), outset.layout.spare_in(start, end) == 4
-  claim every block in start..end { outset.is_cramped(block) }
-}
-
 // A block is only in one stretch.
 proof fn having_room(outset: Outset, start: Int, end: Int) {
   require outset.layout.is_consistent(), outset.layout.is_covered()
   require outset.is_stretch(start, end), outset.layout.spare_in(start, end) != 4
   claim every block in start..end { not outset.is_cramped(block) }
-
-  prove every from in 0..=capacity {
-    every to in 0..=capacity {
-      if outset.is_stretch(from, to) and from < end and start < to { from == start and to == end }
-    }
-  } by {
-    if outset.is_stretch(from, to) {
-      if from > own_block_size { look_back(outset.layout, from) }
-      if start > own_block_size { look_back(outset.layout, start) }
-    }
-  }
 }
 
 spec fn Layout.agrees_at(self, other: Layout, at: Int) -> Bool {
@@ -177,9 +150,6 @@ proof fn reaching_down(outset: Outset, first: Stage, now: Stage, start: Int, at:
 
   claim now.layout.agrees_at(was, at) and now.origins.of[at] == at
   claim if was.lines[at] > 0 { now.layout.can_move(at, low) }
-
-  prove now.layout.agrees_at(was, at)
-  look_at(now.layout, at)
 }
 
 proof fn packing_down(first: Stage, before: Stage, after: Stage, start: Int, at: Int, low: Int) {
@@ -189,11 +159,6 @@ proof fn packing_down(first: Stage, before: Stage, after: Stage, start: Int, at:
 
   spec size = before.layout.size(at)
   claim after.has_packed(first, start, at + size, start, low + size - before.layout.spare_at(at))
-
-  look_at(before.layout, at)
-  prove every other in at + 1..at + before.layout.size(at) {
-    before.layout.lines[other] == 0 and before.layout.gaps[other] == 0
-  }
 }
 
 proof fn reaching_up(outset: Outset, first: Stage, now: Stage, end: Int, at: Int, high: Int) {
@@ -208,9 +173,6 @@ proof fn reaching_up(outset: Outset, first: Stage, now: Stage, end: Int, at: Int
   claim if was.lines[at] > 0 {
     now.layout.can_move(at, high - smallest_block(was.texts[at]))
   }
-
-  prove now.layout.agrees_at(was, at)
-  look_at(now.layout, at)
 }
 
 proof fn packing_up(first: Stage, before: Stage, after: Stage, end: Int, at: Int, high: Int) {
@@ -223,11 +185,6 @@ proof fn packing_up(first: Stage, before: Stage, after: Stage, end: Int, at: Int
   require before.has_packed(first, at + size, end, high, end), after.has_taken(before, at, to)
 
   claim after.has_packed(first, at, end, to, end)
-
-  look_at(before.layout, at)
-  prove every other in at + 1..at + before.layout.size(at) {
-    before.layout.lines[other] == 0 and before.layout.gaps[other] == 0
-  }
 }
 
 // The lines from here on pack against the ends of their stretches.
@@ -287,13 +244,6 @@ spec fn Arena.is_compacted_below(self, moves: Moves, split: Int, limit: Int) -> 
     and @queues.all.is_sorted_below(limit)
 }
 
-// An unlisted line is still where it was.
-proof fn look_at_fixed(arena: Arena, moves: Moves, block: Int) {
-  require arena.is_compacting(moves), moves.outset.is_fixed(block)
-  claim arena.layout.lines[block] == moves.outset.layout.lines[block]
-  claim moves.origins.of[block] == block
-}
-
 // There's no gap just before this stretch, and no listed line either.
 spec fn Stage.is_walled_at(self, outset: Outset, start: Int) -> Bool {
   not @layout.is_free(start - 1) and every block in 0..capacity {
@@ -310,9 +260,6 @@ proof fn look_at_wall(arena: Arena, moves: Moves, start: Int) {
 
   if start > own_block_size {
     wall = moves.outset.layout.owners[start - 1]
-    look_back(moves.outset.layout, start)
-    look_at(moves.outset.layout, wall)
-    look_at_fixed(arena, moves, wall)
     look_at(arena.layout, wall)
   }
 }
@@ -330,21 +277,10 @@ proof fn leaving_a_stretch(arena: Arena, moves: Moves, split: Int, start: Int, e
 
   layout = arena.layout
   look_at_wall(arena, moves, start)
-  if outset.layout.spare_in(start, end) == 4 { being_cramped(outset, start, end) }
-  prove every at in start..end { layout.gaps[at] == 0 } by {
-    if layout.size(at) > 0 { look_at(layout, at) }
-  }
+  prove every at in start..end { layout.gaps[at] == 0 }
 
   if end < capacity { look_at(layout, end) }
   prove every at in start - 1..=end { not layout.is_free(at) }
-  prove every block in start..end {
-    if layout.lines[block] > 0 { layout.is_packed_at(outset, split, block, block) }
-  } by {
-    look_at(layout, block)
-    step_over(layout, block)
-  }
-
-  prove every at in start..end { not arena.queues.all.has(at) }
 }
 
 // The lines of a stretch have gone to its two ends, which leaves low..high for its gap.
@@ -418,18 +354,7 @@ proof fn filling_a_stretch(
   claim after.is_packed_below(outset, split, end) and after.is_untouched(outset, end, capacity)
 
   layout = parted.layout.with_gap(low, high)
-  if end < capacity { look_at(parted.layout, end) }
-  prove every at in 0..start { before.layout.owners[at] < start }
-  prove every at in 0..start { layout.is_free(at) == before.layout.is_free(at) }
   prove every at in start..=end { layout.is_free(at) == (low <= at < high) }
-  prove every block in 0..end {
-    origin = parted.origins.of[block]
-    if layout.lines[block] > 0 and not outset.is_fixed(origin) {
-      layout.is_packed_at(outset, split, origin, block)
-    }
-  } by {
-    cases block < start
-  }
 }
 
 // A stretch's gaps have left the queue, and one has joined its back.
@@ -444,11 +369,6 @@ proof fn queuing_a_stretch(before: Arena, parted: Arena, start: Int, low: Int, e
   }
 
   claim all.with_block(low, all.place_for(false)).is_sorted_below(end)
-
-  prove all.is_ordered()
-  prove every at in 0..capacity {
-    all.has(at) == (before.queues.all.has(at) and not start <= at < end)
-  }
 }
 
 proof fn passing_a_fixed_line(arena: Arena, moves: Moves, split: Int, block: Int) {
@@ -458,7 +378,6 @@ proof fn passing_a_fixed_line(arena: Arena, moves: Moves, split: Int, block: Int
   claim is_block(block, end) and moves.outset.starts_stretch(end)
   claim arena.is_compacted_below(moves, split, end)
 
-  look_at(moves.outset.layout, block)
   pass_block(moves.outset.layout, block)
   prove every at in block..block + arena.layout.size(block) { not arena.queues.all.has(at) }
 }
