@@ -25,10 +25,12 @@ fn main() {
   heap.resize(edit line, 11)
   heap.text(line)[0] = 'J'
   heap.free(below)
+  text = heap.text(line).utf8_lossy()
+  Console.print("{text} {heap.has(below)} {heap.usage().lines} {heap.blocks().size}")
+
   var lines = [line]
   heap.compact(edit lines, growing: 0)
-  text = heap.text(lines[0]).utf8_lossy()
-  Console.print("{text} {heap.has(below)} {heap.usage().lines} {heap.blocks().size}")
+  Console.print("{heap.text(lines[0]).utf8_lossy()} {lines[0]} {heap.blocks().size}")
 }
 END
 
@@ -48,4 +50,5 @@ released=$(stet release -v 2>&1) || fail "$released"
 case $released in *": warning: "*) fail "$released" ;; esac
 
 printed=$(out/main)
-[ "$printed" = "Jello, wide false 1 4" ] || fail "it printed: $printed"
+[ "$printed" = "Jello, wide false 1 4
+Jello, wide 264 3" ] || fail "it printed: $printed"
