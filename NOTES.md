@@ -1,7 +1,7 @@
 # Notes
 
 ## Open questions
-- **May a compaction use some stack?** The ticket rules out the system's heap and a second copy of the array, and gives no other limit. Taken as yes: while it runs, it keeps a table of new offsets there, of 16 KB however long the list is.
+- **Does a refused split leave the line whole?** The ticket has refusals go "just as if" the line were cut and the rest then added, which would leave it cut and lose the rest. Taken as yes, by rule 4 and SPEC.md: a split is refused exactly when that add would be, but then nothing has changed.
 
 ## Rules that must always hold
 1. A line reads back as I wrote it, however often it or any other line has grown, shrunk or moved. After a compaction, a listed line does so through its updated entry, and an unlisted one at its old offset. No line is lost or made.
@@ -13,6 +13,7 @@
 7. An offset at which no line starts can't damage the heap.
 8. If I compact and list every line, at most one free block is left, and the line that I named can grow into all of it without moving.
 9. The heap is only compacted when I ask.
+10. After a split, the line and the new line, read one after the other, give exactly the bytes that the line had. Every other line stays where it was, with the same bytes.
 
 ## Other rules
 - The limit is the array of 65,536 bytes, with all bookkeeping in it. The three unused bytes beside it don't count.
@@ -27,3 +28,8 @@
 - After any compaction, even one that moves nothing, the free blocks wait in address order.
 - A compaction is never refused. It panics, before it changes anything, if an entry other than 0 isn't a line's offset, or the named place is outside the list or holds 0.
 - A compaction of a thousand lines takes under a millisecond, and one of a full heap under ten, whatever the list's order.
+- A compaction may keep a table of 16 KB on the stack.
+- A split's column counts bytes, from 0 up to the line's length. The line keeps its offset and the bytes before the column, and the rest becomes a new line. Either may be empty.
+- A split gives the offsets, blocks, usage figures and order of searches that cutting the line and then adding the rest would. So the rest only takes the space that the line gave up if the search gets there first.
+- A split panics, before it changes anything, if no line starts at the offset or the column is outside the line.
+- A split takes nothing from the system's heap, and keeps at most 16 bytes of the text outside the array.
