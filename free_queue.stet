@@ -54,7 +54,30 @@ inline fn Arena.search(edit self, block_size: Int) -> Start? {
   }
 
   is_large = block_size >= @word(large_size_at)
-  queue: Queue = if is_large { large_blocks } else { all_blocks }
+  block = try @first_fit(block_size)
+
+  // A search for a small block can't have passed a large one.
+  spec before = self
+  @turn_to(all_blocks, block)
+  if is_large { @turn_to(large_blocks, block) }
+  proof turning_queues(before, @queues, block)
+  prove @is_sound()
+
+  if @word(searches_left_at) == 0 { @choose_large_blocks() } else { @add_to(searches_left_at, -1) }
+  block
+}
+
+// The block that a search would find.
+inline fn Arena.first_fit(self, block_size: Int) -> Start? {
+  spec all = @queues.all
+  proved require @is_sound(), block_size > 0
+  claim if result is some(block) {
+    @layout.is_first_fit(all, block, block_size)
+  } else {
+    @layout.has_gaps_below(block_size)
+  }
+
+  queue: Queue = if block_size >= @word(large_size_at) { large_blocks } else { all_blocks }
   spec ring = @queues.ring(queue)
   proof {
     follow_links(ring, @bytes, queue, head)
@@ -73,18 +96,7 @@ inline fn Arena.search(edit self, block_size: Int) -> Start? {
     block = @next(queue, block)
   }
 
-  if block == head { return none }
-  prove @layout.is_first_fit(all, block, block_size)
-
-  // A search for a small block can't have passed a large one.
-  spec before = self
-  @turn_to(all_blocks, block)
-  if is_large { @turn_to(large_blocks, block) }
-  proof turning_queues(before, @queues, block)
-  prove @is_sound()
-
-  if @word(searches_left_at) == 0 { @choose_large_blocks() } else { @add_to(searches_left_at, -1) }
-  block
+  if block == head { none } else { block }
 }
 
 // The size of the largest free block.
