@@ -30,14 +30,16 @@ demo/main.stet is the start of an editor, and prints the blocks as its lines gro
 | `text(line)` | Returns the line's bytes, which you can also write in place. |
 | `resize(edit line, size)` | Cuts the line short, or lengthens it with zeros. |
 | `splice(edit line, from, to, text)` | Replaces the bytes `from..to`. For text from the same heap, pass `copy heap.text(other)`. |
+| `split(line, column)` | Cuts the line at a column, and returns the `Offset` of a new line that has the rest. |
 | `free(line)` | Frees the line. |
 | `compact(edit lines, growing)` | Closes up the listed lines, and updates the list. `growing` can be left out. |
 | `has(offset)` | Says whether a line starts at this offset. |
 | `usage()`, `blocks()` | Count the lines and the free space, and list every block. |
 
-- **Refusals.** `add`, `allocate`, `resize` and `splice` fail with `NoRoom` if no run of free space could hold the line. They never move other lines to make room. Shortening a line always works, and never moves it.
+- **Refusals.** `add`, `allocate`, `resize`, `splice` and `split` fail with `NoRoom` if no run of free space could hold the line. They never move other lines to make room. Shortening a line always works, and never moves it.
 - **Growth.** A line takes over the free space just after it. If that's too little, it slides back into the free space just before it, or failing that, moves to another block.
-- **Offsets.** Keep one copy of each, and pass that one with `edit`. A call panics, before it changes anything, if no line starts at its offset or a splice's range isn't inside its line. But if a line is freed or moves, and another is put at its old offset, the offset means that line.
+- **Splitting.** For the Enter key, write `lines.insert(row + 1, heap.split(lines[row], column))`. The column counts bytes, from 0 up to the line's length, and the line keeps its offset. The heap ends up as if you had cut the line and then added the rest, so the rest can use the space that the line gives up. Only 16 bytes of the text are ever outside the array. If that `add` would be refused, so is the split: its `NoRoom` has the rest's size, and the line is left whole.
+- **Offsets.** Keep one copy of each, and pass that one with `edit`. A call panics, before it changes anything, if no line starts at its offset, or if a splice's range or a split's column isn't inside its line. But if a line is freed or moves, and another is put at its old offset, the offset means that line.
 - **Your program's rules.** Since a call can panic, your program can say `must only panic explicitly` and `must terminate`, but not `must not panic`. A size is a `Size`, so one that's negative or over 2^56 panics in your own code, before the call.
 
 ## Compacting after a refusal

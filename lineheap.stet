@@ -10,6 +10,7 @@ part arena
 part free_queue
 part line_index
 part compaction
+part splitting
 part proofs/layout
 part proofs/ring
 part proofs/index
@@ -179,6 +180,19 @@ pub inline fn LineHeap.splice(edit self, edit line: Offset, from: Int, to: Int, 
 }
 
 fn stop_at_bad_range() -> never { panic("a splice's range isn't inside its line") }
+
+// Cuts a line at a column, and returns a new line that has the rest. That's placed as `add` would
+// place it after the cut. If there would be no room for it, the line isn't cut.
+pub fn LineHeap.split(edit self, line: Offset, column: Int) -> Offset fails NoRoom {
+  size = @arena.checked_size(line)
+  if not 0 <= column <= size { stop_at_bad_column() }
+
+  rest_size = size - column
+  if not @arena.can_split(Int(line), column, rest_size) { fail NoRoom { size: rest_size } }
+  Offset(u16(@arena.split(Int(line), column, rest_size)))
+}
+
+fn stop_at_bad_column() -> never { panic("a split's column is outside its line") }
 
 // Frees a line, and merges its block with any free neighbor.
 pub fn LineHeap.free(edit self, line: Offset) {

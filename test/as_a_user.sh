@@ -31,6 +31,9 @@ fn main() {
   var lines = [line]
   heap.compact(edit lines, growing: 0)
   Console.print("{heap.text(lines[0]).utf8_lossy()} {lines[0]} {heap.blocks().size}")
+
+  rest = heap.split(lines[0], 6)
+  Console.print("{heap.text(lines[0]).utf8_lossy()}|{heap.text(rest).utf8_lossy()} {rest}")
 }
 END
 
@@ -51,4 +54,5 @@ case $released in *": warning: "*) fail "$released" ;; esac
 
 printed=$(out/main)
 [ "$printed" = "Jello, wide false 1 4
-Jello, wide 264 3" ] || fail "it printed: $printed"
+Jello, wide 264 3
+Jello,| wide 276" ] || fail "it printed: $printed"
