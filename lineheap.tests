@@ -579,6 +579,7 @@ type Step =
   | free(u16)
   | resize(u16, Length)
   | splice(u16, u16, u8, Length)
+  | split(u16, u16)
   | compact(Listing, u16?)
 
 // Which lines a compaction lists.
@@ -639,6 +640,10 @@ fn Pair.apply(edit self, step: Step, edit rng: random.Rng) {
         heap.splice(edit moved, from, to, text)
         moved
       })
+    }
+    :split(n, at) => if @pick(n) is some(line) {
+      column = Int(at) % (@model.text(Int(line)).size + 1)
+      @compare(@model.split(Int(line), column), (edit heap) => heap.split(line, column))
     }
     :compact(listing, n) => {
       var listed = List<Int>()
@@ -802,6 +807,51 @@ test "it agrees with the plain heap when a crowded heap is compacted now and the
 
   expect pair.model.lines.size > 400 and pair.refusals > 100
   expect pair.heap.accepted_offsets() == pair.model.lines.map(line => line.span.start)
+}
+
+test "it agrees with the plain heap when the lines of a crowded heap are split" {
+  set_time_limit(120s)
+  var pair = Pair {}, rng = random.new(4), refused = 0
+  for count in 1..=8000 {
+    pair.apply(random_step(edit rng), edit rng)
+    if count % 2 == 0 {
+      before = pair.refusals
+      pair.apply(:split(u16(rng.below(1 << 16)), u16(rng.below(1 << 16))), edit rng)
+      refused += pair.refusals - before
+    }
+
+    if count % 20 == 0 { pair.inspect() }
+  }
+
+  expect pair.model.lines.size > 400 and refused > 100
+  expect pair.heap.accepted_offsets() == pair.model.lines.map(line => line.span.start)
+}
+
+// The line may have a remainder, and a hole on either side, and the search may start at either.
+// Scraps elsewhere make the holes large, and so give them a second pair of links.
+test "it agrees with the plain heap on every way to split a short line in a full heap" {
+  set_time_limit(120s)
+  var pair = Pair {}, rng = random.new(1)
+  (below, above, scraps) = (each(8, 24), each(8, 12), each(0, 24))
+  sizes = [below, 36, above].list() + List.filled(2 * scraps, 8)
+  for size in sizes { pair.apply(:add(:short(u8(size - 4))), edit rng) }
+  pair.apply(:allocate(:long(u16(max_line_size - sizes.sum()))), edit rng)
+  size = each(25, 28, 29, 30, 31, 32)
+  pair.apply(:resize(1, :short(u8(size))), edit rng)
+
+  lines = pair.model.lines.map(line => line.span.start)
+  freed: List<Int> = each([], [0], [2], [0, 2], [2, 0])
+  for i in freed + List.filled_by(scraps, n => 4 + 2 * n) {
+    pair.heap.free(Offset(u16(lines[i])))
+    pair.model.free(lines[i])
+  }
+
+  pair.heap.arena.choose_large_blocks()
+  for column in 0..=size {
+    var split = copy pair
+    split.apply(:split(if freed.has(0) { 0 } else { 1 }, u16(column)), edit rng)
+    split.inspect()
+  }
 }
 
 type Piece = tight | padded | hole

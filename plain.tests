@@ -50,6 +50,16 @@ pub fn PlainHeap.rewrite(edit self, offset: Int, text: [u8]) -> Int? {
   moved
 }
 
+// Returns the new line's offset, or none if it's refused.
+pub fn PlainHeap.split(edit self, offset: Int, column: Int) -> Int? {
+  text = @text(offset)
+  var trial = copy self
+  _ = trial.rewrite(offset, text[..column])
+  rest = try trial.add(text[column..])
+  self = trial
+  rest
+}
+
 pub fn PlainHeap.free(edit self, offset: Int) {
   at = @position(offset)
   gap = @surroundings(at)
