@@ -58,7 +58,9 @@ fn Arena.new() -> Arena {
 inline fn Arena.new_line(edit self, text_size: Size) -> Start? {
   proved require @is_valid()
   claim if result is some(block) {
-    @is_valid() and @has_placed(old self, block, text_size)
+    @is_valid()
+      and @has_placed(old self, block, text_size)
+      and @keeps_loose_bytes(old self, block, text_size)
   } else {
     identical(self, old self) and @layout.has_gaps_below(text_size + 4)
   }
@@ -80,6 +82,7 @@ fn Arena.place(edit self, text_size: TextSize) -> Start? {
   claim if result is some(block) {
     @is_whole()
       and @has_placed(old self, block, text_size)
+      and @keeps_loose_bytes(old self, block, text_size)
       and @keeps_totals(old self)
       and @layout.has_grown(old @layout, 1, text_size)
   } else {
@@ -117,6 +120,11 @@ inline fn Arena.refit(edit self, block: Start, old_size: TextSize, text_size: Si
       and not layout.fits_anywhere(block, text_size)
   }
 
+  claim if result == block {
+    @layout.has_freed_remainder(layout, block, text_size)
+      and @keeps_cut_text(old self, block, text_size)
+  }
+
   proof look_around(@layout, block)
   if text_size > max_line_size { return none }
 
@@ -139,6 +147,10 @@ inline fn Arena.refit(edit self, block: Start, old_size: TextSize, text_size: Si
 inline fn Arena.repad(edit self, block: Start, block_size: BlockSize, text_size: TextSize) {
   proved require @is_whole(), @layout.lines[block] == block_size, suits(block_size, text_size)
   claim @has_resized(old self, block, block, text_size)
+  claim @keeps_cut_text(old self, block, text_size)
+  claim if block_size == least_block_size(text_size) {
+    @layout.has_freed_remainder(old @layout, block, text_size)
+  }
 
   proof {
     look_around(@layout, block)
@@ -156,6 +168,8 @@ fn Arena.resize_in_place(edit self, block: Start, text_size: TextSize) -> Bool {
   claim result == (old @layout).fits_in_place(block, text_size)
   claim if result {
     @has_resized(old self, block, block, text_size)
+      and @layout.has_freed_remainder(old @layout, block, text_size)
+      and @keeps_cut_text(old self, block, text_size)
   } else {
     identical(self, old self)
   }
@@ -273,6 +287,7 @@ inline fn Arena.make_line(
   at_front: Bool,
 ) -> Int {
   spec all = old @queues.all
+  spec least = least_block_size(text_size)
   proved require @is_sound(),
     is_block(start, end),
     @layout.has_hole(start, end),
@@ -307,6 +322,21 @@ inline fn Arena.make_line(
     if large_size_at <= at < own_block_size or start + 2 <= at < start + 2 + text_size {
       @bytes[at] == (old @bytes)[at]
     }
+  }
+
+  claim result == if end - start - least >= min_block_size { least } else { end - start }
+  claim every gap in 0..capacity {
+    @layout.gaps[gap]
+      == if gap == start + result and gap < end { end - gap } else { (old @layout).gaps[gap] }
+  }
+
+  // Only tags, links and padding are written.
+  claim every at in own_block_size..capacity {
+    @bytes[at] == (old @bytes)[at]
+      or (old @layout).is_gap_edge(at)
+      or start <= at < start + 2
+      or start + 2 + text_size <= at < min(start + least + large_blocks + links_size, end)
+      or end - 2 <= at < end
   }
 
   var size = block_size_for(text_size)

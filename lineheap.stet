@@ -339,6 +339,9 @@ pub spec fn LineHeap.has_room_to_resize(self, line: Offset, size: Int) -> Bool {
   @is_line(line) and (size <= @room_around(line) or @has_room_for(size))
 }
 
+// The size of the smallest block that holds this much text.
+pub spec fn least_block_size(text_size: Int) -> Int { max(8, (text_size + 7) / 4 * 4) }
+
 // Apart from these two offsets, the same ones are lines, and have the same text.
 pub spec fn LineHeap.keeps_other_lines(self, before: LineHeap, gone: Offset, made: Offset) -> Bool {
   every other: Offset {

@@ -199,6 +199,51 @@ spec fn Arena.has_resized(self, before: Arena, gone: Int, made: Int, text_size: 
     and @layout.has_grown(before.layout, 0, text_size - before.layout.texts[gone])
 }
 
+// A line that was resized in place has left what it doesn't need of its room as a gap, if that's
+// enough for one. The other gaps are as they were.
+spec fn Layout.has_freed_remainder(self, before: Layout, block: Int, text_size: Int) -> Bool {
+  opaque
+
+  require 0 <= block < capacity
+
+  start = block + least_block_size(text_size)
+  end = before.end_of_room(block)
+  every gap in 0..capacity {
+    @gaps[gap]
+      == if not block <= gap < end {
+        before.gaps[gap]
+      } else if gap == start and end - start >= min_block_size {
+        end - start
+      } else {
+        0
+      }
+  }
+}
+
+// Any text that was cut from this line is still in the array, apart from its first few bytes.
+spec fn Arena.keeps_cut_text(self, before: Arena, block: Int, text_size: Int) -> Bool {
+  opaque
+
+  require 0 <= block < capacity
+
+  every at in 0..capacity {
+    if text_size + max_overwritten <= at - block - 2 < before.layout.texts[block] {
+      @bytes[at] == before.bytes[at]
+    }
+  }
+}
+
+// Placing this line wrote only to gaps' tags and links, and to its own gap beyond its text.
+spec fn Arena.keeps_loose_bytes(self, before: Arena, block: Int, text_size: Int) -> Bool {
+  opaque
+
+  every at in own_block_size..capacity {
+    @bytes[at] == before.bytes[at]
+      or before.layout.is_gap_edge(at)
+      or (before.layout.owners[at] == block and at >= block + 2 + text_size)
+  }
+}
+
 // Whatever is written to a line's text, nothing else changes.
 proof fn writing_text(before: Arena, bytes: [u8; capacity], line: Int) {
   require before.is_whole(), 0 <= line < capacity, before.layout.lines[line] > 0

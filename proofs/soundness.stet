@@ -145,14 +145,22 @@ spec fn Layout.is_spare(self, at: Int) -> Bool {
   }
 }
 
-// From this offset on, only bytes of this layout's gaps differ.
+// Whether this byte is where a gap has a tag, or may have a link.
+spec fn Layout.is_gap_edge(self, at: Int) -> Bool {
+  require 0 <= at < capacity
+
+  gap = @owners[at]
+  @is_free(at) and not gap + large_blocks + links_size <= at < gap + @gaps[gap] - tag_size
+}
+
+// From this offset on, only the tags and links of this layout's gaps differ.
 spec fn Layout.differ_in_gaps(
   self,
   before: [u8; capacity],
   after: [u8; capacity],
   from: Int,
 ) -> Bool {
-  every at in 0..capacity { at < from or @is_free(at) or after[at] == before[at] }
+  every at in 0..capacity { at < from or @is_gap_edge(at) or after[at] == before[at] }
 }
 
 spec fn differ_within(before: [u8; capacity], after: [u8; capacity], from: Int, to: Int) -> Bool {
