@@ -19,6 +19,7 @@ part proofs/changes
 part proofs/moves
 part proofs/packing
 part proofs/compacted
+part proofs/cuts
 
 import ./tag { BlockSize, Tag, alignment, block_size_for, min_block_size, tag_size }
 
@@ -117,6 +118,10 @@ pub fn LineHeap.resize(edit self, edit line: Offset, size: Size) fails NoRoom {
   claim succeeds == (old self).has_room_to_resize(old line, size)
   claim if succeeds { @has_rewritten(old self, old line, line, now) }
   claim if size <= was.size { succeeds and line == old line }
+  claim if size <= was.size {
+    @has_room_for(was.size - size) == (old self).has_room_to_split(old line, size)
+  }
+
   claim if fails { identical(self, old self) and line == old line }
   claim if fails NoRoom(refused) { refused.size == size }
   claim before stop_at_bad_offset { not (old self).is_line(old line) }
@@ -126,6 +131,10 @@ pub fn LineHeap.resize(edit self, edit line: Offset, size: Size) fails NoRoom {
   old_block = Int(line)
   old_size = @arena.checked_size(line)
   block = @arena.refit(old_block, old_size, size) else fail NoRoom { size }
+  proof if size <= old_size {
+    cutting(old @arena.layout, @arena.layout, block, size, old_size - size)
+  }
+
   spec refitted = @arena
   if size > old_size { @arena.text_at(block, size)[old_size..].fill(0) }
   proof writing_text(refitted, @arena.bytes, block)
@@ -184,12 +193,35 @@ fn stop_at_bad_range() -> never { panic("a splice's range isn't inside its line"
 // Cuts a line at a column, and returns a new line that has the rest. That's placed as `add` would
 // place it after the cut. If there would be no room for it, the line isn't cut.
 pub fn LineHeap.split(edit self, line: Offset, column: Int) -> Offset fails NoRoom {
+  spec was = (old self).text_of(line)
+  claim (old self).is_line(line) and 0 <= column <= was.size
+  claim succeeds == (old self).has_room_to_split(line, column)
+  claim if succeeds { @has_cut_and_added(old self, line, column, result) }
+
+  // No text is lost, and no other line is touched.
+  claim if succeeds {
+    @is_line(line) and @is_line(result) and @text_of(line) + @text_of(result) == was
+  }
+
+  claim if succeeds {
+    not (old self).is_line(result) and @keeps_other_lines(old self, line, result)
+  }
+
+  claim if fails { identical(self, old self) }
+  claim if fails NoRoom(refused) { refused.size == was.size - column }
+  claim before stop_at_bad_offset { not (old self).is_line(line) }
+  claim before stop_at_bad_column { not 0 <= column <= was.size }
+  claim never panics except [stop_at_bad_offset, stop_at_bad_column]
+  claim never allocates
+
   size = @arena.checked_size(line)
   if not 0 <= column <= size { stop_at_bad_column() }
 
   rest_size = size - column
   if not @arena.can_split(Int(line), column, rest_size) { fail NoRoom { size: rest_size } }
-  Offset(u16(@arena.split(Int(line), column, rest_size)))
+  rest = Offset(u16(@arena.split(Int(line), column, rest_size)))
+  proof keeping_other_lines(old self, @arena, line, rest)
+  rest
 }
 
 fn stop_at_bad_column() -> never { panic("a split's column is outside its line") }
@@ -339,6 +371,13 @@ pub spec fn LineHeap.has_room_to_resize(self, line: Offset, size: Int) -> Bool {
   @is_line(line) and (size <= @room_around(line) or @has_room_for(size))
 }
 
+// The rest would fit in what the cut leaves free after the line, or in some other free block.
+pub spec fn LineHeap.has_room_to_split(self, line: Offset, column: Int) -> Bool {
+  rest_size = @text_of(line).size - column
+  least_block_size(column) + least_block_size(rest_size) <= @room_in_place(line) + 4
+    or @has_room_for(rest_size)
+}
+
 // The size of the smallest block that holds this much text.
 pub spec fn least_block_size(text_size: Int) -> Int { max(8, (text_size + 7) / 4 * 4) }
 
@@ -384,6 +423,20 @@ pub spec fn LineHeap.has_rewritten(
         and not before.is_line(made)
         and before.arena.would_move_to(Int(gone), Int(made), text.size)
     }
+}
+
+// All that `resize` claims of a cut, and then all that `add` claims of a line with the rest.
+pub spec fn LineHeap.has_cut_and_added(
+  self,
+  before: LineHeap,
+  line: Offset,
+  column: Int,
+  rest: Offset,
+) -> Bool {
+  was = before.text_of(line)
+  0 <= column <= was.size and any cut: LineHeap {
+    cut.has_rewritten(before, line, line, was[..column]) and @has_added(cut, rest, was[column..])
+  }
 }
 
 // Every entry is 0 or a line's offset, and a place that's named has a line.

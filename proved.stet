@@ -77,3 +77,13 @@ pub fn compact_then_grow(edit heap: LineHeap, edit lines: [Offset], row: Int) ->
   heap.resize(edit lines[row], size)
   lines[row] == line
 }
+
+// A split is refused in just the cases where cutting the line and adding a copy of the rest is.
+pub fn cut_then_add(edit heap: LineHeap, edit line: Offset, column: Size) -> Offset fails NoRoom {
+  claim succeeds == (old heap).has_room_to_split(old line, column)
+
+  if column > heap.text(line).size { panic("the column is outside the line") }
+  rest = copy heap.text(line)[column..]
+  heap.resize(edit line, column)
+  heap.add(rest)
+}
