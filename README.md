@@ -38,7 +38,7 @@ demo/main.stet is the start of an editor, and prints the blocks as its lines gro
 
 - **Refusals.** `add`, `allocate`, `resize`, `splice` and `split` fail with `NoRoom` if no run of free space could hold the line. They never move other lines to make room. Shortening a line always works, and never moves it.
 - **Growth.** A line takes over the free space just after it. If that's too little, it slides back into the free space just before it, or failing that, moves to another block.
-- **Splitting.** For the Enter key, write `lines.insert(row + 1, heap.split(lines[row], column))`. The column counts bytes, from 0 up to the line's length, and the line keeps its offset. The heap ends up as if you had cut the line and then added the rest, so the rest can use the space that the line gives up. Only 16 bytes of the text are ever outside the array. If that `add` would be refused, so is the split: its `NoRoom` has the rest's size, and the line is left whole.
+- **Splitting.** For the Enter key, write `lines.insert(row + 1, heap.split(lines[row], column))`. The column counts bytes, from 0 up to the line's length, and the line keeps its offset. The heap ends up as if you had cut the line and then added the rest, so the rest can use the space that the line gives up. At most 16 bytes of the text are ever outside the array. If that `add` would be refused, so is the split: its `NoRoom` has the rest's size, and the line is left whole.
 - **Offsets.** Keep one copy of each, and pass that one with `edit`. A call panics, before it changes anything, if no line starts at its offset, or if a splice's range or a split's column isn't inside its line. But if a line is freed or moves, and another is put at its old offset, the offset means that line.
 - **Your program's rules.** Since a call can panic, your program can say `must only panic explicitly` and `must terminate`, but not `must not panic`. A size is a `Size`, so one that's negative or over 2^56 panics in your own code, before the call.
 
@@ -102,16 +102,18 @@ Proved of the calls:
 - **Searches.** A new line takes the first free block in the queue that fits, and the next search goes on from there. Freeing a line, or resizing one in place, leaves the next search starting with the same block or what it has merged into, unless the line has taken all of it.
 - **The queue's order.** A free block that's made or changed by `free`, or by a line that stays or slides back, goes to the back of the queue, or to the front if it replaces the front block. The others keep their order. A line that moves to another block leaves the queue as if it had been added anew and then freed, so its search is resumed too.
 - **Space.** A line's block has at most 8 bytes besides its text and tags. A freed line can be added back at once, and a heap with no lines has room for the longest one.
+- **Splitting.** The line has the bytes before the column, and a new line has the rest. Every other line stays where it was, with the same bytes. The rest is placed, and the queue is left, by the rules above for a cut and then an add. A split is refused exactly when that add would be, and then every byte of the heap is as it was.
 - **Compaction.** Each entry leads to the text that it did, and a 0 stays 0. An unlisted line keeps its offset, text and block. No line is lost or made, and none passes another. A listed line has no free block on the side that it packs toward, and has its smallest block, unless its stretch would have just 4 bytes free, when it stays as it was. The free blocks are then queued in address order. If every line was listed, there's at most one, and the named line can grow into all of it without moving.
 - **Reports.** `has` accepts exactly the offsets of lines, even if some text looks like tags. `blocks()` and `usage()` are exact.
-- **Panics.** A call panics exactly when no line starts at its offset, a splice's range isn't inside its line, or a compaction's list or named place is wrong. A compaction only starts to change the heap or the list once it can't panic. None of the heap's own indexes or sums can go out of range, and every loop ends.
+- **Panics.** A call panics exactly when no line starts at its offset, a splice's range or a split's column isn't inside its line, or a compaction's list or named place is wrong. A compaction only starts to change the heap or the list once it can't panic. None of the heap's own indexes or sums can go out of range, and every loop ends.
 - **Memory.** No call but `blocks()` takes memory from the system's heap, in a native build.
 
 Checked at run time: your offsets, splice ranges and named places. No check can tell that an offset you kept after its line was freed or moved has since been given to another line. Some of the heap's own range checks are still compiled in, though they can't fail. Your program's release doesn't prove the package again, so its report still lists those.
 
 Only tested:
-- Exactly how calls other than `compact` round a block's size, and when they split off a remainder. A plain heap with no tags (plain.tests) has to agree on every offset and refusal, through compactions too.
+- Exactly how calls other than `compact` round a block's size, and when they split off a remainder. A plain heap with no tags (plain.tests) has to agree on every offset and refusal, through compactions and splits too. It splits a line by cutting it and adding the rest.
 - How long a compaction takes. Its use of the stack was only measured by hand.
+- That a split gives the very same blocks as a cut and then an add.
 - The size of a `LineHeap`.
 - How many free blocks count as large, which only affects speed.
 - That the editing sessions give the same offsets, refusals and usage figures as the heap did before it was tuned.

@@ -425,7 +425,7 @@ pub spec fn LineHeap.has_rewritten(
     }
 }
 
-// All that `resize` claims of a cut, and then all that `add` claims of a line with the rest.
+// The line was rewritten as `resize` would cut it, and then the rest was placed as `add` would.
 pub spec fn LineHeap.has_cut_and_added(
   self,
   before: LineHeap,
