@@ -60,6 +60,8 @@ fn Arena.checked_moves(self, lines: [Offset]) -> Moves {
 
     if line == 0 { continue }
     if not @has(line) { stop_at_bad_offset() }
+
+    // This can't overwrite another line's slot.
     proof having_own_slots(@layout)
     moves.set(Int(line), Int(line))
   }

@@ -219,9 +219,7 @@ pub fn LineHeap.split(edit self, line: Offset, column: Int) -> Offset fails NoRo
 
   rest_size = size - column
   if not @arena.can_split(Int(line), column, rest_size) { fail NoRoom { size: rest_size } }
-  rest = Offset(u16(@arena.split(Int(line), column, rest_size)))
-  proof keeping_other_lines(old self, @arena, line, rest)
-  rest
+  Offset(u16(@arena.split(Int(line), column, rest_size)))
 }
 
 fn stop_at_bad_column() -> never { panic("a split's column is outside its line") }

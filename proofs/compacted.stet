@@ -143,7 +143,6 @@ proof fn look_beside_gap(
 
   blocks = after.arena.layout
   end = gap + blocks.gaps[gap]
-  look_at(blocks, gap)
   step_over(blocks, gap)
 
   // A line just after the gap has packed up, so it's after the named one.

@@ -15,7 +15,6 @@ proof fn cutting(before: Layout, after: Layout, block: Int, column: Int, text_si
   require column >= 0, text_size >= 0, after.has_freed_remainder(before, block, column)
   claim before.fits_after_cut(block, column, text_size) != after.has_gaps_below(text_size + 4)
 
-  look_around(before, block)
   start = block + least_block_size(column)
   end = before.end_of_room(block)
   prove if end - start >= 8 { after.gaps[start] == end - start }
@@ -24,6 +23,8 @@ proof fn cutting(before: Layout, after: Layout, block: Int, column: Int, text_si
   }
 }
 
+// What the cut spared is in the middle of a gap. If the new line takes that gap, its text ends
+// after the old text did, so its padding and tag land beyond that.
 proof fn sparing_the_rest(
   before: Arena,
   cut: Arena,
@@ -43,11 +44,9 @@ proof fn sparing_the_rest(
 
   claim placed.keeps_cut_text(before, block, column)
 
-  look_around(before.layout, block)
   if size - column > max_overwritten {
     gap = block + least_block_size(column)
     prove cut.layout.gaps[gap] == before.layout.end_of_room(block) - gap
-    look_at(cut.layout, gap)
   }
 }
 
@@ -92,6 +91,8 @@ proof fn finishing_a_split(
   (line, added) = (Offset(u16(block)), Offset(u16(rest)))
   keeping_other_lines(whole, cut, line, line)
   keeping_other_lines(short, after, added, added)
+
+  // `short` is the heap between the cut and the add.
   prove short.has_rewritten(whole, line, line, whole.text_of(line)[..column])
   prove heap.has_added(short, added, whole.text_of(line)[column..])
 }
