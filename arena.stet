@@ -147,7 +147,6 @@ inline fn Arena.refit(edit self, block: Start, old_size: TextSize, text_size: Si
 inline fn Arena.repad(edit self, block: Start, block_size: BlockSize, text_size: TextSize) {
   proved require @is_whole(), @layout.lines[block] == block_size, suits(block_size, text_size)
   claim @has_resized(old self, block, block, text_size)
-  claim @keeps_cut_text(old self, block, text_size)
   claim if block_size == least_block_size(text_size) {
     @layout.has_freed_remainder(old @layout, block, text_size)
   }
