@@ -43,7 +43,7 @@ demo/main.stet is the start of an editor, and prints the blocks as its lines gro
 - **Your program's rules.** Since a call can panic, your program can say `must only panic explicitly` and `must terminate`, but not `must not panic`. A size is a `Size`, so one that's negative or over 2^56 panics in your own code, before the call.
 
 ## Compacting after a refusal
-When the free space is all in scraps, compact the heap and try the edit again. Pass your list of offsets, and the place in it of the line that you want to lengthen. For a new line, name no place.
+When the free space is all in scraps, compact the heap and try the edit again. Pass your list of offsets, and the place in it of the line that you want to lengthen or split. For `add` or `allocate`, name no place.
 
 ```stet
 import you/lineheap { LineHeap, Offset }
@@ -93,28 +93,33 @@ The claims on the calls are in lineheap.stet, and those about several calls are 
 
 Proved after every call, and whatever you write through `text`:
 - The blocks cover the array with no gaps or overlaps, each has its size and state at both ends, and no two free ones sit side by side.
-- The running totals, both queues of free blocks, the page index and the remembered line all agree with the blocks.
+- The heap's own records, which it uses to count and find lines and free space, agree with the blocks.
 
 Proved of the calls:
 - **Reading back.** After `add`, `allocate`, `resize`, `splice` or a write through `text`, the line has exactly the bytes that it should. Those calls and `free` leave every other line where it was, with the same bytes.
-- **Refusals.** A new line is refused exactly when no free block could hold it. A longer one is refused exactly when that's so and it wouldn't fit in its own block and its free neighbors either. A refused request leaves every byte of the heap, and your offset, as they were, and its `NoRoom` has the size that the line would have been.
+- **Refusals.** A new line is refused exactly when no free block could hold it. Lengthening a line is refused exactly when it would fit neither in a free block, nor in its own block together with its free neighbors. A refusal leaves every byte of the heap, and your offset, as they were. Its `NoRoom` has the size that the line would have been.
+- **Searches.** Free blocks wait in a queue. A new line takes the first that fits, and the next search goes on from there. If you free a line or resize one in place, the next search still starts with the same free space, unless the line has taken all of it.
 - **Growth.** A line stays where it is exactly when its own block and the free one just after it are enough, so shortening always works in place. Otherwise it slides back if it can, or else takes the first free block in the queue that fits.
-- **Searches.** A new line takes the first free block in the queue that fits, and the next search goes on from there. Freeing a line, or resizing one in place, leaves the next search starting with the same block or what it has merged into, unless the line has taken all of it.
-- **The queue's order.** A free block that's made or changed by `free`, or by a line that stays or slides back, goes to the back of the queue, or to the front if it replaces the front block. The others keep their order. A line that moves to another block leaves the queue as if it had been added anew and then freed, so its search is resumed too.
+- **The queue's order.** When freeing or resizing a line makes or changes a free block around it, that block goes to the back of the queue, or to the front if it replaces the front block. The others keep their order. A line that moves to a free block elsewhere counts as added there and then freed.
 - **Space.** A line's block has at most 8 bytes besides its text and tags. A freed line can be added back at once, and a heap with no lines has room for the longest one.
-- **Splitting.** The line has the bytes before the column, and a new line has the rest. Every other line stays where it was, with the same bytes. The rest is placed, and the queue is left, by the rules above for a cut and then an add. A split is refused exactly when that add would be, and then every byte of the heap is as it was.
-- **Compaction.** Each entry leads to the text that it did, and a 0 stays 0. An unlisted line keeps its offset, text and block. No line is lost or made, and none passes another. A listed line has no free block on the side that it packs toward, and has its smallest block, unless its stretch would have just 4 bytes free, when it stays as it was. The free blocks are then queued in address order. If every line was listed, there's at most one, and the named line can grow into all of it without moving.
+- **Splitting.** The line has the bytes before the column, and a new line has the rest. Every other line stays where it was, with the same bytes. A split is refused exactly when cutting the line and then adding the rest would be, and then nothing has changed. Otherwise it follows the rules above for that cut and add. The rest's exact offset is only tested.
+- **Compaction.** Each entry leads to the text that it did, and a 0 stays 0. An unlisted line keeps its offset, text and block. No line is lost or made, and none passes another.
+- **Space after a compaction.** A listed line has its smallest block, and no free block on the side that it packs toward. But a stretch that would have just 4 bytes free stays as it was. The free blocks are then queued in address order. If every line was listed, there's at most one, and the named line can grow into all of it without moving.
 - **Reports.** `has` accepts exactly the offsets of lines, even if some text looks like tags. `blocks()` and `usage()` are exact.
-- **Panics.** A call panics exactly when no line starts at its offset, a splice's range or a split's column isn't inside its line, or a compaction's list or named place is wrong. A compaction only starts to change the heap or the list once it can't panic. None of the heap's own indexes or sums can go out of range, and every loop ends.
+- **Panics.** A call panics exactly when no line starts at its offset, a splice's range or a split's column isn't inside its line, or a compaction's list or named place is wrong. A compaction panics before it changes the heap or the list. None of the heap's own indexes or sums can go out of range, and every loop ends.
 - **Memory.** No call but `blocks()` takes memory from the system's heap, in a native build.
 
-Checked at run time: your offsets, splice ranges and named places. No check can tell that an offset you kept after its line was freed or moved has since been given to another line. Some of the heap's own range checks are still compiled in, though they can't fail. Your program's release doesn't prove the package again, so its report still lists those.
+Checked at run time: your offsets, splice ranges, columns and named places. No check can tell that an offset you kept after its line was freed or moved has since been given to another line. Some of the heap's own range checks are still compiled in, though they can't fail. Your program's release doesn't prove the package again, so its report still lists those.
 
 Only tested:
-- Exactly how calls other than `compact` round a block's size, and when they split off a remainder. A plain heap with no tags (plain.tests) has to agree on every offset and refusal, through compactions and splits too. It splits a line by cutting it and adding the rest.
-- How long a compaction takes. Its use of the stack was only measured by hand.
-- That a split gives the very same blocks as a cut and then an add.
+- Exactly how calls other than `compact` round a block's size, and when they split off a remainder, and so the exact offsets that you get. A plain heap with no tags (plain.tests) has to agree on every offset and refusal, through compactions and splits too.
+- That a split gives the very same offset, blocks and usage figures as a cut and then an add, which is how the plain heap splits a line.
+- How long edits and compactions take.
 - The size of a `LineHeap`.
-- How many free blocks count as large, which only affects speed.
+- Which free blocks a search for a long line can skip as scraps. That only affects speed.
 - That the editing sessions give the same offsets, refusals and usage figures as the heap did before it was tuned.
 - That a program can add the package with no warning of unproved guards or loops, and be released even if it says `must terminate` (test/as_a_user.sh).
+
+Neither proved nor tested, but checked by hand:
+- What the calls keep on the stack: at most 16 bytes of the text for a split, and a table of 16 KB for a compaction.
+- That calls other than `compact` have changed nothing when they panic.
