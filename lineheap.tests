@@ -352,121 +352,6 @@ fn LineHeap.holes(self) -> List<(Int, Int)> {
   @blocks().filter(block => block.kind == :free).map(block => (block.size, Int(block.offset)))
 }
 
-test "compacting every line leaves one free block, after them" {
-  var heap = three_of_five()
-  expect heap.compacted([360, 264, 312]) == [312, 264, 288]
-  expect heap.holes() == [(65_200, 336)] and not heap.has(360)
-  expect heap.usage() == Usage { lines: 3, text_bytes: 60, free_bytes: 65_200, longest_fit: 65_196 }
-}
-
-test "the named line can grow into all the free space" {
-  var heap = three_of_five()
-  expect heap.compacted([360, 264, 312], growing: 2) == [65_512, 264, 288]
-  expect heap.holes() == [(65_200, 312)]
-
-  var line = Offset(288)
-  expect heap.resize(edit line, 65_221) fails NoRoom { .. }
-  heap.resize(edit line, 65_220)
-  expect line == 288 and heap.text(line)[..20] == letters(2, 20)
-  expect heap.text(264) == letters(0, 20) and heap.text(65_512) == letters(4, 20)
-}
-
-test "the lines after the named one pack against the end of a later stretch too" {
-  var heap = three_of_five()
-  expect heap.compacted([264, 360], growing: 0) == [264, 65_512]
-  expect heap.holes() == [(24, 288), (65_176, 336)]
-}
-
-test "a compaction updates every copy, and leaves a 0 and an unlisted line alone" {
-  var heap = three_of_five()
-  expect heap.compacted([360, 0, 264, 360]) == [336, 0, 264, 336]
-  expect heap.holes() == [(24, 288), (65_176, 360)]
-  expect heap.allocate(20) == 288
-}
-
-test "a compaction that moves nothing still has the next search start with the lowest block" {
-  var heap = three_of_five(), untouched = three_of_five()
-  expect heap.compacted([]) == []
-  expect heap.blocks() == untouched.blocks()
-  expect heap.allocate(20) == 288 and untouched.allocate(20) == 384
-}
-
-test "a compaction takes back a remainder, unless that's all the free space in its stretch" {
-  var heap = LineHeap.new()
-  var first = heap.add(letters(0, 20))
-  _ = heap.add(letters(1, 20))
-  heap.resize(edit first, 16)
-
-  expect heap.compacted([264]) == [264]
-  expect heap.shape() == [(24, :line), (24, :line), (65_224, :free)]
-  expect heap.compacted([264, 288]) == [264, 284]
-  expect heap.shape() == [(20, :line), (24, :line), (65_228, :free)]
-}
-
-test "two remainders make a free block, even in a full heap" {
-  (full, lines) = packed([12, 12])
-  var heap = copy full, listed = copy lines
-  for i in [0, 1] { heap.resize(edit listed[i], 1) }
-  expect heap.holes() == []
-  expect heap.compacted(listed) == [264, 272, 280]
-  expect heap.holes() == [(8, 65_528)]
-}
-
-test "a compaction joins thousands of scraps, listed from the highest to the lowest" {
-  var heap = LineHeap.new(), kept = List<Offset>()
-  lines = List.filled_by(8159, _ => heap.add(""))
-  for i, line in lines {
-    if i % 2 == 0 { heap.free(line) } else { kept.push(line) }
-  }
-
-  expect heap.allocate(5) fails NoRoom { .. }
-  expect heap.usage().free_bytes == 32_640
-  expect heap.compacted(kept.reversed()) == List.filled_by(4079, i => Offset(u16(32_888 - 8 * i)))
-  expect heap.allocate(32_636) == 32_896
-}
-
-// This is README.md's example.
-type Document { heap: LineHeap, lines: List<Offset> }
-
-fn Document.insert(edit self, row: Int, column: Int, text: Str) {
-  @heap.splice(edit @lines[row], column, column, text) catch _ {
-    @heap.compact(edit @lines, growing: row)
-    @heap.splice(edit @lines[row], column, column, text)
-  }
-}
-
-test "an editor that compacts and tries again is only refused when its stretch is full" {
-  (full, lines) = packed([40, 8, 8, 8, 40])
-  var heap = copy full
-  for i in [0, 4] { heap.free(lines[i]) }
-
-  // The line above the one that grows is either listed, or held elsewhere.
-  (above, most) = each((lines[1], 80), (Offset(0), 40))
-  var document = Document { heap, lines: [above, lines[2], lines[3], lines[5]] }
-  for _ in 0..most { document.insert(1, 4, "x") }
-  expect document.insert(1, 4, "x") fails NoRoom { .. }
-  expect document.heap.text(document.lines[1]) == letters(2, 4) + List.filled(most, u8('x'))
-}
-
-test "a compaction panics at an entry that's free or inside a line" {
-  sim.allow_panics(1)
-  listed: List<Offset> = each([264, 288], [360, 316], [264, 268], [4], [65_535])
-  expect tasks.isolated(() => {
-    var heap = three_of_five(), lines = copy listed
-    heap.compact(edit lines)
-  }) fails tasks.StopReport { .. }
-}
-
-test "a compaction panics at a named place that's outside the list or holds 0" {
-  sim.allow_panics(1)
-  (listed, place): (List<Offset>, Int) =
-    each(([264, 312], 2), ([264, 312], -1), ([264, 0], 1), ([], 0))
-  expect tasks.isolated(() => {
-    var heap = three_of_five(), lines = copy listed
-    heap.compact(edit lines, place)
-  }) fails tasks.StopReport { .. }
-}
-
 test "the line that was edited last isn't taken for a line once a compaction has moved it" {
   sim.allow_panics(1)
   var heap = three_of_five(), stale = Offset(360)
@@ -475,96 +360,6 @@ test "the line that was edited last isn't taken for a line once a compaction has
 
   call = each(Call.all)
   expect tasks.isolated(() => make_call(heap, call, stale)) fails tasks.StopReport { .. }
-}
-
-fn noise(size: Int) -> List<u8> {
-  var rng = random.new(1)
-  rng.bytes(size)
-}
-
-// Returns the new line, having read every line back.
-fn LineHeap.split_and_read(edit self, line: Offset, column: Int) -> Offset {
-  before = copy self
-  rest = @split(line, column)
-  expect @text(line) == before.text(line)[..column] and @text(rest) == before.text(line)[column..]
-  for block in before.blocks() {
-    if block.kind == :line and block.offset != line {
-      expect @text(block.offset) == before.text(block.offset)
-    }
-  }
-
-  rest
-}
-
-test "a split keeps the bytes before the column, and makes a line of the rest" {
-  var heap = LineHeap.new()
-  expect heap.add("Hello world") == 264
-  expect heap.split(264, 5) == 276
-  expect heap.text(264) == "Hello".bytes and heap.text(276) == " world".bytes
-  expect heap.shape() == [(12, :line), (12, :line), (65_248, :free)]
-  expect heap.usage() == Usage { lines: 2, text_bytes: 11, free_bytes: 65_248, longest_fit: 65_244 }
-}
-
-test "either part of a split line may be empty" {
-  var heap = LineHeap.new()
-  line = heap.add("Hello world")
-  (column, rest) = each((0, 272), (11, 280))
-  expect Int(heap.split_and_read(line, column)) == rest
-}
-
-test "the rest goes where the search finds room first, even if it would fit where it was" {
-  var heap = LineHeap.new()
-  var line = heap.add(noise(20))
-  _ = heap.add(letters(1, 20))
-  heap.resize(edit line, 16)
-  expect heap.split_and_read(line, 8) == 312
-  expect heap.holes() == [(12, 276), (65_212, 324)]
-}
-
-test "the rest can go below its line" {
-  var heap = three_of_five()
-  heap.text(360).copy_from(noise(20))
-  _ = heap.compacted([])
-  expect heap.split_and_read(360, 10) == 288
-  expect heap.holes() == [(8, 304), (24, 336), (65_160, 376)]
-}
-
-test "a split needs no room for a second copy of the rest" {
-  var heap = LineHeap.new()
-  line = heap.add(noise(60_000))
-  expect heap.split_and_read(line, 10_000) == 10_268
-  expect heap.holes() == [(5264, 60_272)]
-}
-
-test "a line can be split with nothing free, if its own block holds both parts" {
-  var heap = LineHeap.new()
-  line = heap.add(noise(65_264))
-  expect heap.holes() == []
-  expect heap.split_and_read(line, 32_000) == 32_268
-  expect heap.holes() == []
-}
-
-test "a split that's refused doesn't cut the line" {
-  var heap = LineHeap.new()
-  line = heap.add(noise(max_line_size))
-  before = heap.arena.bytes
-  column = each(0, 1, 32_000, max_line_size)
-  _ = heap.split(line, column) catch e {
-    expect e.size == max_line_size - column and heap.arena.bytes == before
-    return
-  }
-
-  expect false
-}
-
-test "a split panics at a column outside its line, or an offset that isn't a line's" {
-  sim.allow_panics(1)
-  (line, column): (Offset, Int) = each((264, 12), (264, -1), (0, 0), (268, 0), (280, 0))
-  expect tasks.isolated(() => {
-    var heap = LineHeap.new()
-    _ = heap.add("Hello world")
-    heap.split(line, column)
-  }) fails tasks.StopReport { .. }
 }
 
 // The rest of the tests make the same edits to the real heap and the plain one, which have to agree

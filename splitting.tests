@@ -1,0 +1,95 @@
+// Examples of splitting a line.
+
+import random
+import sim
+import tasks
+
+fn noise(size: Int) -> List<u8> {
+  var rng = random.new(1)
+  rng.bytes(size)
+}
+
+// Returns the new line, having read every line back.
+fn LineHeap.split_and_read(edit self, line: Offset, column: Int) -> Offset {
+  before = copy self
+  rest = @split(line, column)
+  expect @text(line) == before.text(line)[..column] and @text(rest) == before.text(line)[column..]
+  for block in before.blocks() {
+    if block.kind == :line and block.offset != line {
+      expect @text(block.offset) == before.text(block.offset)
+    }
+  }
+
+  rest
+}
+
+test "a split keeps the bytes before the column, and makes a line of the rest" {
+  var heap = LineHeap.new()
+  expect heap.add("Hello world") == 264
+  expect heap.split(264, 5) == 276
+  expect heap.text(264) == "Hello".bytes and heap.text(276) == " world".bytes
+  expect heap.shape() == [(12, :line), (12, :line), (65_248, :free)]
+  expect heap.usage() == Usage { lines: 2, text_bytes: 11, free_bytes: 65_248, longest_fit: 65_244 }
+}
+
+test "either part of a split line may be empty" {
+  var heap = LineHeap.new()
+  line = heap.add("Hello world")
+  (column, rest) = each((0, 272), (11, 280))
+  expect Int(heap.split_and_read(line, column)) == rest
+}
+
+test "the rest goes where the search finds room first, even if it would fit where it was" {
+  var heap = LineHeap.new()
+  var line = heap.add(noise(20))
+  _ = heap.add(letters(1, 20))
+  heap.resize(edit line, 16)
+  expect heap.split_and_read(line, 8) == 312
+  expect heap.holes() == [(12, 276), (65_212, 324)]
+}
+
+test "the rest can go below its line" {
+  var heap = three_of_five()
+  heap.text(360).copy_from(noise(20))
+  _ = heap.compacted([])
+  expect heap.split_and_read(360, 10) == 288
+  expect heap.holes() == [(8, 304), (24, 336), (65_160, 376)]
+}
+
+test "a split needs no room for a second copy of the rest" {
+  var heap = LineHeap.new()
+  line = heap.add(noise(60_000))
+  expect heap.split_and_read(line, 10_000) == 10_268
+  expect heap.holes() == [(5264, 60_272)]
+}
+
+test "a line can be split with nothing free, if its own block holds both parts" {
+  var heap = LineHeap.new()
+  line = heap.add(noise(65_264))
+  expect heap.holes() == []
+  expect heap.split_and_read(line, 32_000) == 32_268
+  expect heap.holes() == []
+}
+
+test "a split that's refused doesn't cut the line" {
+  var heap = LineHeap.new()
+  line = heap.add(noise(max_line_size))
+  before = heap.arena.bytes
+  column = each(0, 1, 32_000, max_line_size)
+  _ = heap.split(line, column) catch e {
+    expect e.size == max_line_size - column and heap.arena.bytes == before
+    return
+  }
+
+  expect false
+}
+
+test "a split panics at a column outside its line, or an offset that isn't a line's" {
+  sim.allow_panics(1)
+  (line, column): (Offset, Int) = each((264, 12), (264, -1), (0, 0), (268, 0), (280, 0))
+  expect tasks.isolated(() => {
+    var heap = LineHeap.new()
+    _ = heap.add("Hello world")
+    heap.split(line, column)
+  }) fails tasks.StopReport { .. }
+}
