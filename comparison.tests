@@ -17,6 +17,8 @@ type Step =
   | split(u16, u16)
   | compact(Listing, u16?)
 
+type Steps = List<Step> where it.size <= 40
+
 // Which lines a compaction lists.
 table Listing | share: F64 {
   every_line  | 1.0
@@ -114,6 +116,13 @@ fn Pair.compare(edit self, expected: Int?, request: fn(edit LineHeap) -> Offset 
   }
 }
 
+// Where a block has its links for the queue of all free blocks and for that of the large ones, and
+// where the heap's own block has the size from which one is large. These repeat the heap's
+// constants on purpose.
+const all_links_at = 2
+const large_links_at = 6
+const large_size_at = 10
+
 // Reads the array by hand, so that a slip in the heap's own helpers can't hide itself.
 fn Pair.inspect(self) {
   bytes = lineheap.array_of(@heap)
@@ -143,9 +152,9 @@ fn Pair.inspect(self) {
 
   queue = @model.queue
   expect gaps == queue.sorted_by(gap => gap.start)
-  inspect_ring(bytes, 2, queue)
-  large_size = Int(bytes.load_le16(10))
-  inspect_ring(bytes, 6, queue.filter(gap => gap.end - gap.start >= large_size))
+  inspect_ring(bytes, all_links_at, queue)
+  large_size = Int(bytes.load_le16(large_size_at))
+  inspect_ring(bytes, large_links_at, queue.filter(gap => gap.end - gap.start >= large_size))
 }
 
 // The links at this place in each block lead from the heap's own through these gaps, and back.
@@ -158,7 +167,41 @@ fn inspect_ring(bytes: [u8], links_at: Int, gaps: [Span]) {
   }
 }
 
-type Steps = List<Step> where it.size <= 40
+// This is too slow to do after every step.
+fn Pair.try_every_offset(self) {
+  expect lineheap.accepted_offsets(@heap) == @model.lines.map(line => line.span.start)
+}
+
+fn random_step(edit rng: random.Rng) -> Step {
+  length: Length = :short(u8(rng.below(if rng.chance(0.3) { 10 } else { 256 })))
+  line = u16(rng.below(1 << 16))
+  match rng.below(18) {
+    0..=3 => :add(length)
+    4..=5 => :allocate(length)
+    6..=9 => :free(line)
+    10..=13 => :resize(line, length)
+    else => :splice(line, u16(rng.below(256)), u8(rng.below(100)), length)
+  }
+}
+
+// Generated lists of steps are short, and never reach a heap that's full of small pieces. This
+// takes enough random steps to. After each, `extra` is given the count so far, and may take more.
+fn crowd(
+  seed: Int,
+  steps: Int,
+  inspect_every: Int,
+  extra: fn(edit Pair, edit random.Rng, Int) fails NoRoom,
+) {
+  var pair = Pair {}, rng = random.new(seed)
+  for count in 1..=steps {
+    pair.apply(random_step(edit rng), edit rng)
+    extra(edit pair, edit rng, count)
+    if count % inspect_every == 0 { pair.inspect() }
+  }
+
+  expect pair.model.lines.size > 400 and pair.refusals > 100
+  pair.try_every_offset()
+}
 
 test "it agrees with the plain heap" (steps: Steps) {
   var pair = Pair {}, rng = random.new(1)
@@ -167,7 +210,7 @@ test "it agrees with the plain heap" (steps: Steps) {
     pair.inspect()
   }
 
-  expect lineheap.accepted_offsets(pair.heap) == pair.model.lines.map(line => line.span.start)
+  pair.try_every_offset()
 }
 
 test "it agrees with the plain heap whichever blocks count as large" (
@@ -188,64 +231,33 @@ test "it agrees with the plain heap whichever blocks count as large" (
   }
 }
 
-fn random_step(edit rng: random.Rng) -> Step {
-  length: Length = :short(u8(rng.below(if rng.chance(0.3) { 10 } else { 256 })))
-  line = u16(rng.below(1 << 16))
-  match rng.below(18) {
-    0..=3 => :add(length)
-    4..=5 => :allocate(length)
-    6..=9 => :free(line)
-    10..=13 => :resize(line, length)
-    else => :splice(line, u16(rng.below(256)), u8(rng.below(100)), length)
-  }
-}
-
-// Generated lists of steps are short, and never reach a heap that's full of small pieces.
 test "it agrees with the plain heap when it's crowded with hundreds of lines" {
   set_time_limit(120s)
-  var pair = Pair {}, rng = random.new(each(1, 2))
-  for count in 1..=12_000 {
-    pair.apply(random_step(edit rng), edit rng)
-    if count % 20 == 0 { pair.inspect() }
-  }
-
-  expect pair.model.lines.size > 400 and pair.refusals > 100
-  expect lineheap.accepted_offsets(pair.heap) == pair.model.lines.map(line => line.span.start)
+  crowd(seed: each(1, 2), steps: 12_000, inspect_every: 20, extra: (edit _, edit _, _) => {})
 }
 
 test "it agrees with the plain heap when a crowded heap is compacted now and then" {
   set_time_limit(120s)
-  var pair = Pair {}, rng = random.new(3)
-  for count in 1..=12_000 {
-    pair.apply(random_step(edit rng), edit rng)
+  crowd(seed: 3, steps: 12_000, inspect_every: 50, extra: (edit pair, edit rng, count) => {
     if count % 100 == 0 {
       named: u16? = if rng.chance(0.7) { u16(rng.below(1 << 16)) } else { none }
       pair.apply(:compact(Listing.all[rng.below(4)], named), edit rng)
     }
-
-    if count % 50 == 0 { pair.inspect() }
-  }
-
-  expect pair.model.lines.size > 400 and pair.refusals > 100
-  expect lineheap.accepted_offsets(pair.heap) == pair.model.lines.map(line => line.span.start)
+  })
 }
 
 test "it agrees with the plain heap when the lines of a crowded heap are split" {
   set_time_limit(120s)
-  var pair = Pair {}, rng = random.new(4), refused = 0
-  for count in 1..=8000 {
-    pair.apply(random_step(edit rng), edit rng)
+  var refused = 0
+  crowd(seed: 4, steps: 8000, inspect_every: 20, extra: (edit pair, edit rng, count) => {
     if count % 2 == 0 {
       before = pair.refusals
       pair.apply(:split(u16(rng.below(1 << 16)), u16(rng.below(1 << 16))), edit rng)
       refused += pair.refusals - before
     }
+  })
 
-    if count % 20 == 0 { pair.inspect() }
-  }
-
-  expect pair.model.lines.size > 400 and refused > 100
-  expect lineheap.accepted_offsets(pair.heap) == pair.model.lines.map(line => line.span.start)
+  expect refused > 100
 }
 
 // The line may have a remainder, and a hole on either side, and the search may start at either.

@@ -8,6 +8,7 @@
 //     comparison.tests   every kind of edit, beside a plain heap
 
 import bytes as memory
+import random
 import sim
 import tasks
 
@@ -16,6 +17,12 @@ import tasks
 const room = capacity - own_block_size
 
 fn letters(line_number: Int, count: Int) -> List<u8> { List.filled(count, u8(97 + line_number)) }
+
+// Bytes that vary along the line, so that a misplaced one shows.
+fn noise(size: Int) -> List<u8> {
+  var rng = random.new(1)
+  rng.bytes(size)
+}
 
 // A full heap: lines whose blocks have these sizes, and one more that takes the rest. Each of the
 // first ones is filled with a letter of its own, from 'a' on.
@@ -60,7 +67,16 @@ pub fn choose_large_blocks(edit heap: LineHeap) { heap.arena.choose_large_blocks
 
 // Calls that read every line back.
 
-// Returns the list as the compaction leaves it, having read every line back.
+// Every line but these has the offset, text and block that it had before.
+fn LineHeap.read_other_lines(self, before: LineHeap, changed: [Offset]) {
+  for block in before.blocks() {
+    if block.kind == :line and not changed.has(block.offset) {
+      expect @text(block.offset) == before.text(block.offset) and @blocks().has(block)
+    }
+  }
+}
+
+// Returns the list as the compaction leaves it.
 fn LineHeap.compacted(edit self, listed: [Offset], growing: Int? = none) -> List<Offset> {
   before = copy self
   var lines = copy listed
@@ -69,14 +85,18 @@ fn LineHeap.compacted(edit self, listed: [Offset], growing: Int? = none) -> List
     if line != 0 { expect @text(lines[i]) == before.text(line) }
   }
 
-  for block in before.blocks() {
-    if block.kind == :line and not listed.has(block.offset) {
-      expect @text(block.offset) == before.text(block.offset) and @blocks().has(block)
-    }
-  }
-
+  @read_other_lines(before, listed)
   expect @usage().lines == before.usage().lines
   lines
+}
+
+// Returns the new line.
+fn LineHeap.split_and_read(edit self, line: Offset, column: Int) -> Offset {
+  before = copy self
+  rest = @split(line, column)
+  expect @text(line) == before.text(line)[..column] and @text(rest) == before.text(line)[column..]
+  @read_other_lines(before, [line])
+  rest
 }
 
 // A new heap.

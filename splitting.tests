@@ -1,27 +1,7 @@
 // Examples of splitting a line.
 
-import random
 import sim
 import tasks
-
-fn noise(size: Int) -> List<u8> {
-  var rng = random.new(1)
-  rng.bytes(size)
-}
-
-// Returns the new line, having read every line back.
-fn LineHeap.split_and_read(edit self, line: Offset, column: Int) -> Offset {
-  before = copy self
-  rest = @split(line, column)
-  expect @text(line) == before.text(line)[..column] and @text(rest) == before.text(line)[column..]
-  for block in before.blocks() {
-    if block.kind == :line and block.offset != line {
-      expect @text(block.offset) == before.text(block.offset)
-    }
-  }
-
-  rest
-}
 
 test "a split keeps the bytes before the column, and makes a line of the rest" {
   var heap = LineHeap.new()
