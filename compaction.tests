@@ -45,6 +45,17 @@ test "a compaction updates every copy, and leaves a 0 and an unlisted line alone
   expect heap.allocate(20) == 288
 }
 
+test "after a compaction, an old copy of an offset means whichever line is there now" {
+  var heap = LineHeap.new()
+  lines = ["aaaa", "bbbb", "cccc"].map(text => heap.add(text))
+  expect lines == [264, 272, 280]
+  heap.free(264)
+
+  expect heap.compacted([272, 280]) == [264, 272]
+  expect heap.text(264) == "bbbb".bytes and heap.text(272) == "cccc".bytes
+  expect not heap.has(280)
+}
+
 test "a compaction that moves nothing still has the next search start with the lowest block" {
   var heap = three_of_five(), untouched = three_of_five()
   expect heap.compacted([]) == []
@@ -84,6 +95,24 @@ test "a compaction joins thousands of scraps, listed from the highest to the low
   expect heap.usage().free_bytes == 32_640
   expect heap.compacted(kept.reversed()) == List.filled_by(4079, i => Offset(u16(32_888 - 8 * i)))
   expect heap.allocate(32_636) == 32_896
+}
+
+test "a keystroke can be refused just after a compaction that didn't name its line" {
+  var heap = LineHeap.new()
+  var line = heap.add(noise(40_000))
+  expect heap.add(noise(100)) == 40_268
+  expect heap.add("end") == 40_372
+  heap.free(40_268)
+  expect heap.compacted([264, 40_372]) == [264, 40_268]
+
+  before = heap.arena.bytes
+  expect heap.splice(edit line, 0, 0, "x") fails NoRoom { size: 40_001 }
+  expect line == 264 and heap.arena.bytes == before and heap.usage().free_bytes == 25_260
+
+  expect heap.compacted([264, 40_268], growing: 0) == [264, 65_528]
+  heap.splice(edit line, 0, 0, "x")
+  expect line == 264 and heap.holes() == [(25_256, 40_272)]
+  expect heap.text(line) == concat(["x", noise(40_000)]) and heap.text(65_528) == "end".bytes
 }
 
 test "an editor that compacts and tries again is only refused when its stretch is full" {

@@ -290,6 +290,22 @@ test "a line can be joined to another, or to itself" {
   expect heap.text(line) == "ticktockticktock".bytes
 }
 
+test "joining two lines needs room for the second twice over, unless it's freed first" {
+  var heap = LineHeap.new()
+  var line = heap.add(noise(60_000))
+  expect heap.split_and_read(line, 10_000) == 10_268
+  rest = copy heap.text(10_268)
+
+  before = heap.arena.bytes
+  expect heap.splice(edit line, 10_000, 10_000, rest) fails NoRoom { size: 60_000 }
+  expect line == 264 and heap.arena.bytes == before
+
+  heap.free(10_268)
+  heap.splice(edit line, 10_000, 10_000, rest)
+  expect line == 264 and heap.text(line) == noise(60_000)
+  expect heap.holes() == [(5268, 60_268)]
+}
+
 test "a splice panics at a range that isn't inside its line" {
   sim.allow_panics(1)
   (from, to) = each((-1, 0), (2, 1), (0, 4), (4, 4))
@@ -310,4 +326,15 @@ test "usage counts the lines and the free space, and says what would still fit" 
   for i in [0, 2] { heap.free(lines[i]) }
   heap.resize(edit line, 1)
   expect heap.usage() == Usage { lines: 2, text_bytes: room - 67, free_bytes: 56, longest_fit: 36 }
+}
+
+test "a copy of a heap doesn't see later edits" {
+  var heap = LineHeap.new()
+  var line = heap.add("Hello world")
+  earlier = copy heap
+
+  heap.splice(edit line, 5, 5, ",")
+  expect heap.split(line, 6) == 276
+  expect heap.text(264) == "Hello,".bytes and heap.text(276) == " world".bytes
+  expect earlier.text(264) == "Hello world".bytes and not earlier.has(276)
 }

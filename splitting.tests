@@ -19,6 +19,13 @@ test "either part of a split line may be empty" {
   expect Int(heap.split_and_read(line, column)) == rest
 }
 
+test "a column counts bytes, even inside a character" {
+  var heap = LineHeap.new()
+  expect heap.add("é") == 264
+  expect heap.split(264, 1) == 272
+  expect heap.text(264) == [195] and heap.text(272) == [169]
+}
+
 test "the rest goes where the search finds room first, even if it would fit where it was" {
   var heap = LineHeap.new()
   var line = heap.add(noise(20))
@@ -62,6 +69,22 @@ test "a split that's refused doesn't cut the line" {
   }
 
   expect false
+}
+
+test "a split can't use the free space just before its line until a compaction has moved the line" {
+  var heap = LineHeap.new()
+  expect heap.add(noise(5264)) == 264
+  expect heap.add(noise(60_000)) == 5532
+  heap.free(264)
+
+  before = heap.arena.bytes
+  expect heap.split(5532, 10_000) fails NoRoom { size: 50_000 }
+  expect heap.arena.bytes == before and heap.usage().free_bytes == 5268
+  expect heap.text(5532) == noise(60_000)
+
+  expect heap.compacted([5532], growing: 0) == [264]
+  expect heap.split_and_read(264, 10_000) == 10_268
+  expect heap.holes() == [(5264, 60_272)]
 }
 
 test "a split panics at a column outside its line, or an offset that isn't a line's" {

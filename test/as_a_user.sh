@@ -13,6 +13,7 @@ cd "$program"
 cp "$package/package.stet" .
 mkdir src
 cat > src/main.stet <<'END'
+must only panic explicitly
 must terminate
 
 import you/lineheap { LineHeap }
@@ -23,7 +24,9 @@ fn main() {
   below = heap.allocate(3)
   heap.splice(edit line, 5, 5, ", wide")
   heap.resize(edit line, 11)
-  heap.text(line)[0] = 'J'
+  edit bytes = heap.text(line)
+  if bytes.is_empty() { panic("the line has lost its text") }
+  bytes[0] = 'J'
   heap.free(below)
   text = heap.text(line).utf8_lossy()
   Console.print("{text} {heap.has(below)} {heap.usage().lines} {heap.blocks().size}")
