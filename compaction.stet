@@ -69,11 +69,11 @@ fn Arena.checked_moves(self, lines: [Offset]) -> Moves {
   moves
 }
 
-// Returns where the named line ends, or the array does if none is named.
-fn Arena.checked_split(self, lines: [Offset], growing: Int?) -> End {
+// The pivot is where the named line ends, or the array does if none is named.
+fn Arena.checked_pivot(self, lines: [Offset], growing: Int?) -> End {
   proved require @is_valid(), @layout.has_lines(lines)
   claim is_good_place(lines, growing) and @layout.is_boundary(result)
-  claim result == @layout.split_for(lines, growing)
+  claim result == @layout.pivot_for(lines, growing)
   claim before stop_at_bad_place { not is_good_place(lines, growing) }
 
   place = growing else return capacity
@@ -93,20 +93,20 @@ fn Moves.update(self, edit lines: [Offset]) {
   for edit line in lines { line = Offset(u16(@of(Int(line)))) }
 }
 
-// The listed lines before `split` pack against the start of their stretch, and the rest against the
-// end.
-fn Arena.compact(edit self, edit moves: Moves, split: End) {
-  proved require @is_at_outset(moves), @layout.is_boundary(split)
-  claim @is_valid() and @is_compacted_below(moves, split, capacity)
+// The listed lines before the pivot pack against the start of their stretch, and the others against
+// the end.
+fn Arena.compact(edit self, edit moves: Moves, pivot: End) {
+  proved require @is_at_outset(moves), @layout.is_boundary(pivot)
+  claim @is_valid() and @is_compacted_below(moves, pivot, capacity)
 
   var at: End = own_block_size
   for passed in 0..max_blocks {
     invariant passed * min_block_size < at and moves.outset.starts_stretch(at)
-    invariant @is_compacted_below(moves, split, at)
+    invariant @is_compacted_below(moves, pivot, at)
 
-    at = @compact_stretch(edit moves, at, split)
+    at = @compact_stretch(edit moves, at, pivot)
     if at == capacity { break }
-    proof passing_a_fixed_line(self, moves, split, at)
+    proof passing_a_fixed_line(self, moves, pivot, at)
     at += @block_size(at)
   }
 
@@ -118,30 +118,30 @@ fn Arena.compact(edit self, edit moves: Moves, split: End) {
 
 // Returns where the stretch ends. Its free block goes to the back of the queue even if no line
 // moves, so the last stretch leaves the queue in address order.
-fn Arena.compact_stretch(edit self, edit moves: Moves, start: End, split: End) -> End {
-  proved require @is_compacted_below(moves, split, start)
-  proved require moves.outset.starts_stretch(start), moves.outset.layout.is_boundary(split)
-  claim moves.outset.is_stretch(start, result) and @is_compacted_below(moves, split, result)
+fn Arena.compact_stretch(edit self, edit moves: Moves, start: End, pivot: End) -> End {
+  proved require @is_compacted_below(moves, pivot, start)
+  proved require moves.outset.starts_stretch(start), moves.outset.layout.is_boundary(pivot)
+  claim moves.outset.is_stretch(start, result) and @is_compacted_below(moves, pivot, result)
 
   (end, spare) = @measure_stretch(moves, start)
 
   // So few bytes can't be a free block, and have to stay with their line.
   if spare < min_block_size {
-    proof leaving_a_stretch(self, moves, split, start, end)
+    proof leaving_a_stretch(self, moves, pivot, start, end)
     return end
   }
 
   proof look_at_wall(self, moves, start)
   spec first = @stage(moves)
-  middle = split.clamp(start, end)
+  middle = pivot.clamp(start, end)
   low = @pack_down(edit moves, start, middle)
   spec between = @stage(moves)
   high = @pack_up(edit moves, middle, end)
   spec parted = self
   proof {
-    parting(first, between, @stage(moves), split, start, low, high, end)
+    parting(first, between, @stage(moves), pivot, start, low, high, end)
     having_room(moves.outset, start, end)
-    filling_a_stretch(moves.outset, first, @stage(moves), split, start, low, high, end)
+    filling_a_stretch(moves.outset, first, @stage(moves), pivot, start, low, high, end)
     queuing_a_stretch(old self, self, start, low, end)
   }
 

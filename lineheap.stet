@@ -265,8 +265,8 @@ pub fn LineHeap.compact(edit self, edit lines: [Offset], growing: Int? = none) {
   claim before Moves.update { (old self).accepts(old lines, growing) }
 
   var moves = @arena.checked_moves(lines)
-  split = @arena.checked_split(lines, growing)
-  @arena.compact(edit moves, split)
+  pivot = @arena.checked_pivot(lines, growing)
+  @arena.compact(edit moves, pivot)
   moves.update(edit lines)
   proof {
     reading_back(old self, self, moves, old lines, lines)

@@ -136,7 +136,7 @@ test "an allocated line is zeros, and can be written in place" {
   expect heap.text(line) == "bat".bytes
 }
 
-test "a remainder is split off only if it's large enough to be a block" {
+test "a remainder is freed only if it's large enough to be a block" {
   var heap = LineHeap.new()
   spare = each(0..=8)
   line = heap.allocate(max_line_size - spare)

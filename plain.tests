@@ -103,15 +103,15 @@ pub fn PlainHeap.text(self, offset: Int) -> List<u8> { @lines[@position(offset)]
 
 // Puts a line at the start of a span that has no other.
 fn PlainHeap.put(edit self, span: Span, text: [u8]) {
-  rest = Span { start: span.start + cost(text), end: span.end }
-  is_split = rest.end - rest.start >= 8
+  remainder = Span { start: span.start + cost(text), end: span.end }
+  is_freed = remainder.end - remainder.start >= 8
   line = PlainLine {
-    span: Span { ..span, end: if is_split { rest.start } else { span.end } },
+    span: Span { ..span, end: if is_freed { remainder.start } else { span.end } },
     text,
   }
 
   @lines.insert(@lines.count(other => other.span.start < span.start), line)
-  @requeue(span, if is_split { rest } else { none })
+  @requeue(span, if is_freed { remainder } else { none })
 }
 
 // Replaces the gaps inside a span with a new one. It goes first if one of them did, or else last.

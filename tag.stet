@@ -8,7 +8,7 @@
 pub const tag_size = 2
 pub const alignment = 4
 
-// A free block needs room for its tags and its two links, so nothing smaller is split off.
+// A free block needs room for its tags and its two links, so no block is smaller than this.
 pub const min_block_size = 8
 
 const used_bit: u16 = 1

@@ -105,16 +105,16 @@ proof fn closing_up(
   require after.is_tracked(before, moves, was, now), is_good_place(was, growing)
   require after.arena.is_compacted_below(
     moves,
-    before.arena.layout.split_for(was, growing),
+    before.arena.layout.pivot_for(was, growing),
     capacity,
   )
   claim after.has_closed_up(before, was, now, growing) and after.searches_in_address_order()
 
-  split = before.arena.layout.split_for(was, growing)
+  pivot = before.arena.layout.pivot_for(was, growing)
   prove every i in 0..was.size {
     if was[i] != 0 {
-      after.arena.layout.is_packed_at(moves.outset, split, Int(was[i]), Int(now[i]))
-        and (Int(was[i]) >= split) == (growing is some(place) and was[i] > was[place])
+      after.arena.layout.is_packed_at(moves.outset, pivot, Int(was[i]), Int(now[i]))
+        and (Int(was[i]) >= pivot) == (growing is some(place) and was[i] > was[place])
     }
   } by {
     if growing is some(place) { step_over(before.arena.layout, Int(was[place])) }

@@ -188,7 +188,7 @@ proof fn packing_up(first: Stage, before: Stage, after: Stage, end: Int, at: Int
 }
 
 // The lines from here on pack against the ends of their stretches.
-spec fn Layout.split_for(self, lines: [Offset], growing: Int?) -> Int {
+spec fn Layout.pivot_for(self, lines: [Offset], growing: Int?) -> Int {
   if growing is some(place) and 0 <= place < lines.size {
     Int(lines[place]) + @lines[Int(lines[place])]
   } else {
@@ -208,19 +208,19 @@ spec fn Layout.has_compacted_size(self, outset: Outset, origin: Int, block: Int)
 }
 
 // This listed line has no gap on the side that it packs toward.
-spec fn Layout.is_packed_at(self, outset: Outset, split: Int, origin: Int, block: Int) -> Bool {
+spec fn Layout.is_packed_at(self, outset: Outset, pivot: Int, origin: Int, block: Int) -> Bool {
   require 0 <= block < capacity
 
-  not @is_free(if origin < split { block - 1 } else { block + @lines[block] })
+  not @is_free(if origin < pivot { block - 1 } else { block + @lines[block] })
     and @has_compacted_size(outset, origin, block)
 }
 
-spec fn Stage.is_packed_below(self, outset: Outset, split: Int, limit: Int) -> Bool {
+spec fn Stage.is_packed_below(self, outset: Outset, pivot: Int, limit: Int) -> Bool {
   opaque
   every block in 0..capacity {
     origin = @origins.of[block]
     if block < limit and @layout.lines[block] > 0 and not outset.is_fixed(origin) {
-      @layout.is_packed_at(outset, split, origin, block)
+      @layout.is_packed_at(outset, pivot, origin, block)
     }
   }
 }
@@ -236,10 +236,10 @@ spec fn Ring.is_sorted_below(self, limit: Int) -> Bool {
 }
 
 // The compaction has finished with the blocks below this offset, and hasn't touched the rest.
-spec fn Arena.is_compacted_below(self, moves: Moves, split: Int, limit: Int) -> Bool {
+spec fn Arena.is_compacted_below(self, moves: Moves, pivot: Int, limit: Int) -> Bool {
   @is_compacting(moves)
     and @layout.is_covered()
-    and @stage(moves).is_packed_below(moves.outset, split, limit)
+    and @stage(moves).is_packed_below(moves.outset, pivot, limit)
     and @stage(moves).is_untouched(moves.outset, limit, capacity)
     and @queues.all.is_sorted_below(limit)
 }
@@ -265,15 +265,15 @@ proof fn look_at_wall(arena: Arena, moves: Moves, start: Int) {
 }
 
 // A stretch with no room for a gap is already as packed as it can be.
-proof fn leaving_a_stretch(arena: Arena, moves: Moves, split: Int, start: Int, end: Int) {
+proof fn leaving_a_stretch(arena: Arena, moves: Moves, pivot: Int, start: Int, end: Int) {
   spec outset = moves.outset
   spec spare = outset.layout.spare_in(start, end)
 
-  require arena.is_compacted_below(moves, split, start), outset.is_stretch(start, end)
+  require arena.is_compacted_below(moves, pivot, start), outset.is_stretch(start, end)
   require spare == 0 or spare == 4
   require every at in start..end { outset.layout.spare_at(at) <= spare }
 
-  claim arena.is_compacted_below(moves, split, end)
+  claim arena.is_compacted_below(moves, pivot, end)
 
   layout = arena.layout
   look_at_wall(arena, moves, start)
@@ -287,7 +287,7 @@ proof fn leaving_a_stretch(arena: Arena, moves: Moves, split: Int, start: Int, e
 spec fn Stage.has_parted(
   self,
   before: Stage,
-  split: Int,
+  pivot: Int,
   start: Int,
   low: Int,
   high: Int,
@@ -307,7 +307,7 @@ spec fn Stage.has_parted(
           @layout.lines[at] == smallest_block(@layout.texts[at])
             and at + @layout.lines[at] <= end
             and start <= @origins.of[at] < end
-            and (@origins.of[at] < split) == (at < low)
+            and (@origins.of[at] < pivot) == (at < low)
         }
     }
   }
@@ -317,26 +317,26 @@ proof fn parting(
   first: Stage,
   between: Stage,
   last: Stage,
-  split: Int,
+  pivot: Int,
   start: Int,
   low: Int,
   high: Int,
   end: Int,
 ) {
-  spec middle = max(start, min(split, end))
+  spec middle = max(start, min(pivot, end))
 
   require own_block_size <= start <= low <= middle <= high <= end <= capacity
   require between.has_packed(first, start, middle, start, low)
   require last.has_packed(between, middle, end, high, end)
 
-  claim last.has_parted(first, split, start, low, high, end)
+  claim last.has_parted(first, pivot, start, low, high, end)
 }
 
 proof fn filling_a_stretch(
   outset: Outset,
   before: Stage,
   parted: Stage,
-  split: Int,
+  pivot: Int,
   start: Int,
   low: Int,
   high: Int,
@@ -344,14 +344,14 @@ proof fn filling_a_stretch(
 ) {
   require own_block_size <= start <= low, is_block(low, high), high <= end <= capacity
   require before.layout.is_consistent(), before.layout.is_covered(), parted.layout.is_consistent()
-  require before.is_packed_below(outset, split, start), before.is_walled_at(outset, start)
+  require before.is_packed_below(outset, pivot, start), before.is_walled_at(outset, start)
   require before.is_untouched(outset, start, capacity), end == capacity or outset.is_fixed(end)
-  require parted.has_parted(before, split, start, low, high, end)
+  require parted.has_parted(before, pivot, start, low, high, end)
   require every block in start..end { not outset.is_cramped(block) }
 
   spec after = Stage { ..parted, layout: parted.layout.with_gap(low, high) }
   claim parted.layout.can_be_gap(low, high) and after.layout.is_covered()
-  claim after.is_packed_below(outset, split, end) and after.is_untouched(outset, end, capacity)
+  claim after.is_packed_below(outset, pivot, end) and after.is_untouched(outset, end, capacity)
 
   layout = parted.layout.with_gap(low, high)
   prove every at in start..=end { layout.is_free(at) == (low <= at < high) }
@@ -371,12 +371,12 @@ proof fn queuing_a_stretch(before: Arena, parted: Arena, start: Int, low: Int, e
   claim all.with_block(low, all.place_for(false)).is_sorted_below(end)
 }
 
-proof fn passing_a_fixed_line(arena: Arena, moves: Moves, split: Int, block: Int) {
-  require arena.is_compacted_below(moves, split, block), moves.outset.is_fixed(block)
+proof fn passing_a_fixed_line(arena: Arena, moves: Moves, pivot: Int, block: Int) {
+  require arena.is_compacted_below(moves, pivot, block), moves.outset.is_fixed(block)
 
   spec end = block + arena.layout.size(block)
   claim is_block(block, end) and moves.outset.starts_stretch(end)
-  claim arena.is_compacted_below(moves, split, end)
+  claim arena.is_compacted_below(moves, pivot, end)
 
   pass_block(moves.outset.layout, block)
   prove every at in block..block + arena.layout.size(block) { not arena.queues.all.has(at) }
