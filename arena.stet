@@ -31,7 +31,7 @@ type Arena {
   bytes: [u8; capacity],
   layout: ProofOnly<Layout>,
   queues: ProofOnly<Queues>,
-  listed: ProofOnly<List<Bool>>,
+  indexed: ProofOnly<List<Bool>>,
 }
 
 fn Arena.new() -> Arena {
@@ -42,7 +42,7 @@ fn Arena.new() -> Arena {
     bytes: [0; capacity],
     layout: proof_only(Layout.empty()),
     queues: proof_only(Queues { all: Ring.empty(), large: Ring.empty() }),
-    listed: proof_only(range_list(0, capacity).map(_ => false)),
+    indexed: proof_only(range_list(0, capacity).map(_ => false)),
   }
 
   arena.set_tags(0, own_block_size, Tag.used(own_block_size, false))

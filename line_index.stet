@@ -99,24 +99,24 @@ fn Arena.forget_latest(edit self) {
 
 fn Arena.index_line(edit self, block: Start) {
   proved require @is_sound(), is_block(block, block + min_block_size)
-  claim @has_relisted(old self, block, true)
+  claim @has_reindexed(old self, block, true)
 
   spec before = self
   entry = index_entry(block)
   @bytes[entry] = min(@bytes[entry], place_in_page(block))
   proof writing_spare_bytes(before, @bytes)
 
-  @listed = proof_only(@listed.with_item_at(block, true))
+  @indexed = proof_only(@indexed.with_item_at(block, true))
 }
 
 // next_line is where the line after this one starts, or the end of the array.
 fn Arena.unindex_line(edit self, block: Start, next_line: End) {
   proved require @is_sound(),
     block < next_line,
-    @listed[block],
-    next_line == capacity or @listed[next_line]
-  proved require every other in block + 1..next_line { not @listed[other] }
-  claim @has_relisted(old self, block, false)
+    @indexed[block],
+    next_line == capacity or @indexed[next_line]
+  proved require every other in block + 1..next_line { not @indexed[other] }
+  claim @has_reindexed(old self, block, false)
 
   spec before = self
   entry = index_entry(block)
@@ -130,24 +130,24 @@ fn Arena.unindex_line(edit self, block: Start, next_line: End) {
 
   proof writing_spare_bytes(before, @bytes)
 
-  @listed = proof_only(@listed.with_item_at(block, false))
+  @indexed = proof_only(@indexed.with_item_at(block, false))
 }
 
 // Makes the index anew, for when many lines have moved.
 fn Arena.rebuild_index(edit self) {
   proved require @is_sound(), @layout.is_covered()
-  claim @is_sound() and @lists_its_lines()
+  claim @is_sound() and @indexes_its_lines()
   claim differ_within(old @bytes, @bytes, index_at, index_at + page_count)
 
   @bytes[index_at..index_at + page_count].fill(no_line)
   proof writing_spare_bytes(old self, @bytes)
-  @listed = proof_only(range_list(0, capacity).map(_ => false))
+  @indexed = proof_only(range_list(0, capacity).map(_ => false))
 
   var at: End = own_block_size
   for passed in 0..max_blocks {
     invariant passed * min_block_size < at and @layout.is_boundary(at)
     invariant every block in 0..capacity {
-      @listed[block] == (block < at and @layout.lines[block] > 0)
+      @indexed[block] == (block < at and @layout.lines[block] > 0)
     }
 
     if at == capacity { break }

@@ -265,7 +265,7 @@ proof fn lending_text(before: Arena, after: Arena, line: Int) {
   require before.is_valid(), 0 <= line < capacity, before.layout.lines[line] > 0
   require identical(after.layout, before.layout),
     identical(after.queues, before.queues),
-    identical(after.listed, before.listed)
+    identical(after.indexed, before.indexed)
   require differ_within(before.bytes, after.bytes, line + 2, line + 2 + before.layout.texts[line])
 
   claim after.is_valid()

@@ -1,5 +1,5 @@
-// What the page index says, for proofs. `listed` has an item for every offset, which is true if the
-// index counts a line there.
+// What the page index says, for proofs. `indexed` has an item for every offset, which is true if
+// the index counts a line there.
 
 part of lineheap
 
@@ -9,24 +9,24 @@ spec fn entry_of(bytes: [u8; capacity], page: Int) -> Int {
   Int(bytes[index_at + page])
 }
 
-// Each page's entry leads to a listed line in that page, and no listed line comes before it.
-spec fn has_index(bytes: [u8; capacity], listed: [Bool]) -> Bool {
+// Each page's entry leads to an indexed line in that page, and no indexed line comes before it.
+spec fn has_index(bytes: [u8; capacity], indexed: [Bool]) -> Bool {
   opaque
-  listed.size == capacity
+  indexed.size == capacity
     and (every block in 0..capacity {
-      if listed[block] {
+      if indexed[block] {
         block % 4 == 0 and entry_of(bytes, block / page_size) <= block % page_size / 4
       }
     })
     and (every page in 0..page_count {
       entry = entry_of(bytes, page)
       first = page * page_size + entry * 4
-      entry == no_line or (entry < page_size / 4 and first < capacity and listed[first])
+      entry == no_line or (entry < page_size / 4 and first < capacity and indexed[first])
     })
 }
 
-proof fn keeping_index(before: [u8; capacity], after: [u8; capacity], listed: [Bool]) {
-  require has_index(before, listed)
+proof fn keeping_index(before: [u8; capacity], after: [u8; capacity], indexed: [Bool]) {
+  require has_index(before, indexed)
   require every at in index_at..index_at + page_count { after[at] == before[at] }
-  claim has_index(after, listed)
+  claim has_index(after, indexed)
 }

@@ -1,9 +1,10 @@
 // What it means for the array to agree with the Layout and the Rings, and the writes that keep it
 // so. Each of these conditions includes the one before it:
 //
-// - Intact: the tags, the links and the page index say what the layout, the rings and `listed` do.
+// - Intact: the tags, the links and the page index say what the layout, the rings and `indexed` do.
 // - Sound: the rings have just the gaps that they should. Some bytes may be in no block.
-// - Whole: every byte is in a block, just the lines are listed, and the free bytes' total is right.
+// - Whole: every byte is in a block, just the lines are indexed, and the free bytes' total is
+//   right.
 // - Valid: the other totals and the latest line are right too. This holds between calls.
 
 part of lineheap
@@ -71,8 +72,8 @@ spec fn Arena.is_intact(self) -> Bool {
     and @layout.is_tagged(@bytes)
     and @layout.has_ring(@bytes, all_blocks, @queues.all)
     and @layout.has_ring(@bytes, large_blocks, @queues.large)
-    and @listed.size == capacity
-    and has_index(@bytes, @listed)
+    and @indexed.size == capacity
+    and has_index(@bytes, @indexed)
 }
 
 spec fn Arena.large_size(self) -> Int { word_at(@bytes, large_size_at) }
@@ -101,13 +102,13 @@ spec fn Arena.is_sound(self) -> Bool { @is_intact() and @layout.is_queued(@queue
 spec fn Arena.is_whole(self) -> Bool {
   @is_sound()
     and @layout.is_covered()
-    and @lists_its_lines()
+    and @indexes_its_lines()
     and word_at(@bytes, free_bytes_at) == @layout.free_bytes()
 }
 
-spec fn Arena.lists_its_lines(self) -> Bool {
-  @listed.size == capacity
-    and every block in 0..capacity { @listed[block] == (@layout.lines[block] > 0) }
+spec fn Arena.indexes_its_lines(self) -> Bool {
+  @indexed.size == capacity
+    and every block in 0..capacity { @indexed[block] == (@layout.lines[block] > 0) }
 }
 
 spec fn Arena.is_valid(self) -> Bool {
@@ -174,11 +175,11 @@ spec fn Arena.has_relinked(self, before: Arena, queue: Int, ring: Ring) -> Bool 
     and @layout.differ_in_gaps(before.bytes, @bytes, large_size_at)
 }
 
-// The index now lists this block, or no longer does, and nothing else has changed.
-spec fn Arena.has_relisted(self, before: Arena, block: Int, is_listed: Bool) -> Bool {
+// The index now counts this block, or no longer does, and nothing else has changed.
+spec fn Arena.has_reindexed(self, before: Arena, block: Int, is_indexed: Bool) -> Bool {
   @is_sound()
-    and 0 <= block < before.listed.size
-    and identical(@listed, before.listed.with_item_at(block, is_listed))
+    and 0 <= block < before.indexed.size
+    and identical(@indexed, before.indexed.with_item_at(block, is_indexed))
     and differ_within(before.bytes, @bytes, index_at, index_at + page_count)
 }
 
@@ -216,7 +217,7 @@ proof fn writing_spare_bytes(before: Arena, after: [u8; capacity]) {
   claim before.layout.is_tagged(after)
   claim before.queues.all.is_linked(after, all_blocks)
   claim before.queues.large.is_linked(after, large_blocks)
-  claim if keeps_index { has_index(after, before.listed) }
+  claim if keeps_index { has_index(after, before.indexed) }
 }
 
 // Writing one queue's links disturbs nothing else.
@@ -228,7 +229,7 @@ proof fn writing_links(before: Arena, after: [u8; capacity], queue: Int) {
 
   spec other = if queue == all_blocks { large_blocks } else { all_blocks }
   claim before.layout.is_tagged(after)
-  claim before.queues.ring(other).is_linked(after, other) and has_index(after, before.listed)
+  claim before.queues.ring(other).is_linked(after, other) and has_index(after, before.indexed)
   claim before.layout.differ_in_gaps(before.bytes, after, large_size_at)
 
   layout = before.layout
@@ -238,7 +239,7 @@ proof fn writing_links(before: Arena, after: [u8; capacity], queue: Int) {
   }
 
   keeping_links(before.queues.ring(other), before.bytes, after, other)
-  keeping_index(before.bytes, after, before.listed)
+  keeping_index(before.bytes, after, before.indexed)
 }
 
 proof fn read_tags(arena: Arena, block: Int) {
