@@ -240,7 +240,7 @@ inline fn Arena.slide_back(
   @unindex_line(block, end)
   spec vacated = self
   @bytes.copy_items(block + tag_size, start + tag_size, old_size)
-  proof writing_spare_bytes(vacated, @bytes)
+  proof writing_unstructured_bytes(vacated, @bytes)
   prove @keeps_lines(old self, block, block)
   taken = @make_line(start, end, text_size, was_at_front)
   prove @keeps_text(old self, block, start, old_size)
@@ -289,7 +289,7 @@ inline fn Arena.make_line(
   spec least = least_block_size(text_size)
   proved require @is_sound(),
     is_block(start, end),
-    @layout.has_hole(start, end),
+    @layout.is_covered_except(start, end),
     text_size + 4 <= end - start
   proved require end - start == block_size_for(text_size) or not @layout.is_free(end)
   claim @is_sound() and @layout.is_covered() and @keeps_lines(old self, 0, start)
@@ -370,7 +370,7 @@ inline fn Arena.tag_line(edit self, block: Start, block_size: BlockSize, text_si
   @bytes[block + block_size - tag_size - Int(is_padded)] = u8(padding)
   @set_tags(block, block_size, Tag.used(block_size, is_padded))
   proof {
-    writing_spare_bytes(before, @bytes)
+    writing_unstructured_bytes(before, @bytes)
     tagging_a_line(self, block, end, text_size)
   }
 
@@ -389,7 +389,7 @@ inline fn Arena.make_free(edit self, start: Start, end: End, at_front: Bool) {
   spec before = self
   @set_tags(start, end - start, Tag.free(end - start))
   proof {
-    writing_spare_bytes(before, @bytes)
+    writing_unstructured_bytes(before, @bytes)
     adding_a_gap(@layout, start, end)
   }
 
@@ -514,7 +514,7 @@ inline fn Arena.set_field(edit self, at: Int, value: Int) {
 
   spec before = self
   @set_word(at, value)
-  proof writing_spare_bytes(before, @bytes)
+  proof writing_unstructured_bytes(before, @bytes)
 }
 
 inline fn Arena.add_to(edit self, at: Int, change: Int) {

@@ -313,7 +313,7 @@ fn Arena.move_line(edit self, edit moves: Moves, block: Start, to: Start, text_s
   @layout = proof_only(@layout.without_line(block))
   spec vacated = self
   @bytes.copy_items(block + tag_size, to + tag_size, text_size)
-  proof writing_spare_bytes(vacated, @bytes)
+  proof writing_unstructured_bytes(vacated, @bytes)
   @tag_line(to, block_size_for(text_size), text_size)
   moves.set(block, to)
   proof {

@@ -16,14 +16,14 @@ fn Document.insert(edit self, row: Int, column: Int, text: Str) {
 test "compacting every line leaves one free block, after them" {
   var heap = three_of_five()
   expect heap.compacted([360, 264, 312]) == [312, 264, 288]
-  expect heap.holes() == [(65_200, 336)] and not heap.has(360)
+  expect heap.gaps() == [(65_200, 336)] and not heap.has(360)
   expect heap.usage() == Usage { lines: 3, text_bytes: 60, free_bytes: 65_200, longest_fit: 65_196 }
 }
 
 test "the named line can grow into all the free space" {
   var heap = three_of_five()
   expect heap.compacted([360, 264, 312], growing: 2) == [65_512, 264, 288]
-  expect heap.holes() == [(65_200, 312)]
+  expect heap.gaps() == [(65_200, 312)]
 
   var line = Offset(288)
   expect heap.resize(edit line, 65_221) fails NoRoom { .. }
@@ -35,13 +35,13 @@ test "the named line can grow into all the free space" {
 test "the lines after the named one pack against the end of a later stretch too" {
   var heap = three_of_five()
   expect heap.compacted([264, 360], growing: 0) == [264, 65_512]
-  expect heap.holes() == [(24, 288), (65_176, 336)]
+  expect heap.gaps() == [(24, 288), (65_176, 336)]
 }
 
 test "a compaction updates every copy, and leaves a 0 and an unlisted line alone" {
   var heap = three_of_five()
   expect heap.compacted([360, 0, 264, 360]) == [336, 0, 264, 336]
-  expect heap.holes() == [(24, 288), (65_176, 360)]
+  expect heap.gaps() == [(24, 288), (65_176, 360)]
   expect heap.allocate(20) == 288
 }
 
@@ -79,9 +79,9 @@ test "two remainders make a free block, even in a full heap" {
   (full, lines) = packed([12, 12])
   var heap = copy full, listed = copy lines
   for i in [0, 1] { heap.resize(edit listed[i], 1) }
-  expect heap.holes() == []
+  expect heap.gaps() == []
   expect heap.compacted(listed) == [264, 272, 280]
-  expect heap.holes() == [(8, 65_528)]
+  expect heap.gaps() == [(8, 65_528)]
 }
 
 test "a compaction joins thousands of scraps, listed from the highest to the lowest" {
@@ -111,7 +111,7 @@ test "a keystroke can be refused just after a compaction that didn't name its li
 
   expect heap.compacted([264, 40_268], growing: 0) == [264, 65_528]
   heap.splice(edit line, 0, 0, "x")
-  expect line == 264 and heap.holes() == [(25_256, 40_272)]
+  expect line == 264 and heap.gaps() == [(25_256, 40_272)]
   expect heap.text(line) == concat(["x", noise(40_000)]) and heap.text(65_528) == "end".bytes
 }
 

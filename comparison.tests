@@ -215,15 +215,15 @@ test "it agrees with the plain heap" (steps: Steps) {
 
 test "it agrees with the plain heap whichever blocks count as large" (
   steps: Steps,
-  holes: [u8; 96],
+  gaps: [u8; 96],
 ) {
   var pair = Pair {}, rng = random.new(1)
-  for size in holes {
+  for size in gaps {
     pair.apply(:add(:short(size)), edit rng)
     pair.apply(:add(:short(0)), edit rng)
   }
 
-  for i in 0..holes.size { pair.apply(:free(u16(i)), edit rng) }
+  for i in 0..gaps.size { pair.apply(:free(u16(i)), edit rng) }
   for step in steps {
     lineheap.choose_large_blocks(edit pair.heap)
     pair.apply(step, edit rng)
@@ -260,8 +260,8 @@ test "it agrees with the plain heap when the lines of a crowded heap are split" 
   expect refused > 100
 }
 
-// The line may have a remainder, and a hole on either side, and the search may start at either.
-// Scraps elsewhere make the holes large, and so give them a second pair of links.
+// The line may have a remainder, and a gap on either side, and the search may start at either.
+// Scraps elsewhere make the gaps large, and so give them a second pair of links.
 test "it agrees with the plain heap on every way to split a short line in a full heap" {
   set_time_limit(120s)
   var pair = Pair {}, rng = random.new(1)
@@ -287,7 +287,7 @@ test "it agrees with the plain heap on every way to split a short line in a full
   }
 }
 
-type Piece = tight | padded | hole
+type Piece = tight | padded | gap
 
 // Remainders that decide a stretch's fate are rare in the edits above.
 test "it agrees with the plain heap on every way to compact a full heap of four small blocks" {
@@ -302,7 +302,7 @@ test "it agrees with the plain heap on every way to compact a full heap of four 
   }
 
   for i, piece in reverse pieces {
-    if piece == :hole { pair.apply(:free(u16(i + 1)), edit rng) }
+    if piece == :gap { pair.apply(:free(u16(i + 1)), edit rng) }
   }
 
   lines = pair.model.lines[1..].map(line => line.span.start)

@@ -28,7 +28,7 @@ inline fn Arena.has(self, line: Offset) -> Bool {
   first = block - block % page_size + Int(@bytes[index_entry(block)]) * alignment
   if first > block or block > capacity - min_block_size { return false }
 
-  // The processor can't guess how long a walk is, and a wrong guess costs more than a few spare
+  // The processor can't guess how long a walk is, and a wrong guess costs more than a few extra
   // steps. So these have no branch, and stay put once they've arrived.
   var near: Start = first
   for _ in 0..usual_steps {
@@ -104,7 +104,7 @@ fn Arena.index_line(edit self, block: Start) {
   spec before = self
   entry = index_entry(block)
   @bytes[entry] = min(@bytes[entry], place_in_page(block))
-  proof writing_spare_bytes(before, @bytes)
+  proof writing_unstructured_bytes(before, @bytes)
 
   @indexed = proof_only(@indexed.with_item_at(block, true))
 }
@@ -128,7 +128,7 @@ fn Arena.unindex_line(edit self, block: Start, next_line: End) {
     }
   }
 
-  proof writing_spare_bytes(before, @bytes)
+  proof writing_unstructured_bytes(before, @bytes)
 
   @indexed = proof_only(@indexed.with_item_at(block, false))
 }
@@ -140,7 +140,7 @@ fn Arena.rebuild_index(edit self) {
   claim differ_within(old @bytes, @bytes, index_at, index_at + page_count)
 
   @bytes[index_at..index_at + page_count].fill(no_line)
-  proof writing_spare_bytes(old self, @bytes)
+  proof writing_unstructured_bytes(old self, @bytes)
   @indexed = proof_only(range_list(0, capacity).map(_ => false))
 
   var at: End = own_block_size

@@ -46,8 +46,8 @@ fn three_of_five() -> LineHeap {
 // The size and kind of each block after the heap's own.
 fn LineHeap.shape(self) -> List<(Int, BlockKind)> { @blocks()[1..].map(b => (b.size, b.kind)) }
 
-// The size and offset of each free block.
-fn LineHeap.holes(self) -> List<(Int, Int)> {
+// The size and offset of each free block, which the tests and proofs call a gap.
+fn LineHeap.gaps(self) -> List<(Int, Int)> {
   @blocks().filter(block => block.kind == :free).map(block => (block.size, Int(block.offset)))
 }
 
@@ -138,10 +138,10 @@ test "an allocated line is zeros, and can be written in place" {
 
 test "a remainder is freed only if it's large enough to be a block" {
   var heap = LineHeap.new()
-  spare = each(0..=8)
-  line = heap.allocate(max_line_size - spare)
-  expect heap.text(line).size == max_line_size - spare
-  expect heap.shape() == if spare == 8 { [(room - 8, :line), (8, :free)] } else { [(room, :line)] }
+  unused = each(0..=8)
+  line = heap.allocate(max_line_size - unused)
+  expect heap.text(line).size == max_line_size - unused
+  expect heap.shape() == if unused == 8 { [(room - 8, :line), (8, :free)] } else { [(room, :line)] }
 }
 
 test "a line that's too long is refused" {
@@ -303,7 +303,7 @@ test "joining two lines needs room for the second twice over, unless it's freed 
   heap.free(10_268)
   heap.splice(edit line, 10_000, 10_000, rest)
   expect line == 264 and heap.text(line) == noise(60_000)
-  expect heap.holes() == [(5268, 60_268)]
+  expect heap.gaps() == [(5268, 60_268)]
 }
 
 test "a splice panics at a range that isn't inside its line" {

@@ -39,7 +39,7 @@ fn Arena.split(edit self, block: Start, column: TextSize, rest_size: TextSize) -
   proof cutting(old @layout, @layout, block, column, rest_size)
   rest = @new_line(rest_size) else never
   spec placed = self
-  proof sparing_the_rest(old self, cut, placed, block, column, rest)
+  proof keeping_the_rest(old self, cut, placed, block, column, rest)
   @bytes.copy_items(from, rest + tag_size, rest_size)
   @text_at(rest, saved_size).copy_from(saved[..saved_size])
   proof finishing_a_split(old self, cut, placed, @bytes, block, column, rest)

@@ -32,7 +32,7 @@ test "the rest goes where the search finds room first, even if it would fit wher
   _ = heap.add(letters(1, 20))
   heap.resize(edit line, 16)
   expect heap.split_and_read(line, 8) == 312
-  expect heap.holes() == [(12, 276), (65_212, 324)]
+  expect heap.gaps() == [(12, 276), (65_212, 324)]
 }
 
 test "the rest can go below its line" {
@@ -40,22 +40,22 @@ test "the rest can go below its line" {
   heap.text(360).copy_from(noise(20))
   _ = heap.compacted([])
   expect heap.split_and_read(360, 10) == 288
-  expect heap.holes() == [(8, 304), (24, 336), (65_160, 376)]
+  expect heap.gaps() == [(8, 304), (24, 336), (65_160, 376)]
 }
 
 test "a split needs no room for a second copy of the rest" {
   var heap = LineHeap.new()
   line = heap.add(noise(60_000))
   expect heap.split_and_read(line, 10_000) == 10_268
-  expect heap.holes() == [(5264, 60_272)]
+  expect heap.gaps() == [(5264, 60_272)]
 }
 
 test "a line can be split with nothing free, if its own block holds both parts" {
   var heap = LineHeap.new()
   line = heap.add(noise(65_264))
-  expect heap.holes() == []
+  expect heap.gaps() == []
   expect heap.split_and_read(line, 32_000) == 32_268
-  expect heap.holes() == []
+  expect heap.gaps() == []
 }
 
 test "a split that's refused doesn't cut the line" {
@@ -84,7 +84,7 @@ test "a split can't use the free space just before its line until a compaction h
 
   expect heap.compacted([5532], growing: 0) == [264]
   expect heap.split_and_read(264, 10_000) == 10_268
-  expect heap.holes() == [(5264, 60_272)]
+  expect heap.gaps() == [(5264, 60_272)]
 }
 
 test "a split panics at a column outside its line, or an offset that isn't a line's" {

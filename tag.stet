@@ -29,7 +29,7 @@ pub fn Tag.free(size: BlockSize) -> Tag {
   Tag { bits: u16(size) }
 }
 
-// A padded block's text doesn't fill it, and the last byte of its padding says how many are spare.
+// A padded block's text doesn't fill it, and the last byte of its padding says how long that is.
 pub fn Tag.used(size: BlockSize, is_padded: Bool) -> Tag {
   claim result.size() == size and not result.is_free() and result.is_padded() == is_padded
   claim Int(result.bits) == size + if is_padded { 3 } else { 1 }

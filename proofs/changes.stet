@@ -254,7 +254,7 @@ proof fn writing_text(before: Arena, bytes: [u8; capacity], line: Int) {
   claim if before.is_valid() { after.is_valid() }
   claim after.keeps_totals(before)
 
-  writing_spare_bytes(before, bytes)
+  writing_unstructured_bytes(before, bytes)
 }
 
 // `text` lends a line's bytes to its caller, and so has no place for a step after the write. The

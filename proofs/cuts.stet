@@ -23,9 +23,9 @@ proof fn cutting(before: Layout, after: Layout, block: Int, column: Int, text_si
   }
 }
 
-// What the cut spared is in the middle of a gap. If the new line takes that gap, its text ends
+// What the cut left alone is in the middle of a gap. If the new line takes that gap, its text ends
 // after the old text did, so its padding and tag land beyond that.
-proof fn sparing_the_rest(
+proof fn keeping_the_rest(
   before: Arena,
   cut: Arena,
   placed: Arena,

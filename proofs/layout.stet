@@ -26,7 +26,7 @@ spec fn is_block(start: Int, end: Int) -> Bool {
   own_block_size <= start and start + 8 <= end <= capacity and start % 4 == 0 and end % 4 == 0
 }
 
-// A line's block has its text, two tags and at most 8 spare bytes.
+// A line's block has its text, two tags and at most 8 bytes of padding.
 spec fn suits(block_size: Int, text_size: Int) -> Bool {
   text_size >= 0 and 0 <= block_size - 4 - text_size <= 8
 }
@@ -82,11 +82,11 @@ spec fn Layout.is_vacant(self, start: Int, end: Int) -> Bool {
 }
 
 // Every byte is in some block, apart from these.
-spec fn Layout.has_hole(self, start: Int, end: Int) -> Bool {
+spec fn Layout.is_covered_except(self, start: Int, end: Int) -> Bool {
   every at in own_block_size..capacity { (@owners[at] == 0) == (start <= at < end) }
 }
 
-spec fn Layout.is_covered(self) -> Bool { @has_hole(0, 0) }
+spec fn Layout.is_covered(self) -> Bool { @is_covered_except(0, 0) }
 
 // Whether this byte is part of a gap.
 spec fn Layout.is_free(self, at: Int) -> Bool {

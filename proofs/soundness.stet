@@ -135,7 +135,7 @@ spec fn Layout.is_link(self, queue: Int, at: Int) -> Bool {
 
 // Whether this byte is no part of a tag or a queue: it's one of the heap's own fields, or some
 // line's text, or in no block.
-spec fn Layout.is_spare(self, at: Int) -> Bool {
+spec fn Layout.is_unstructured(self, at: Int) -> Bool {
   require 0 <= at < capacity
 
   owner = @owners[at]
@@ -209,9 +209,11 @@ proof fn step_over(layout: Layout, block: Int) {
   look_at(layout, block)
 }
 
-proof fn writing_spare_bytes(before: Arena, after: [u8; capacity]) {
+proof fn writing_unstructured_bytes(before: Arena, after: [u8; capacity]) {
   require before.is_intact()
-  require every at in 0..capacity { after[at] == before.bytes[at] or before.layout.is_spare(at) }
+  require every at in 0..capacity {
+    after[at] == before.bytes[at] or before.layout.is_unstructured(at)
+  }
 
   spec keeps_index = every at in index_at..index_at + page_count { after[at] == before.bytes[at] }
   claim before.layout.is_tagged(after)

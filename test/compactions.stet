@@ -13,7 +13,7 @@ type Document { heap: LineHeap, lines: List<Offset> }
 data Mismatch { what: Text }
 
 // Fills a heap with lines of one size, and then frees the first and every `step`th after it.
-fn with_holes(size: Int, step: Int) -> Document {
+fn with_gaps(size: Int, step: Int) -> Document {
   var heap = LineHeap.new(), added = List<Offset>(), lines = List<Offset>()
   var rng = random.new(size)
   loop {
@@ -68,11 +68,11 @@ fn time(name: Str, document: Document, limit: Duration) {
 }
 
 fn main() {
-  time("lines among holes", with_holes(36, 3), 1ms)
-  time("lines among scraps", with_holes(4, 2), 10ms)
-  time("lines that all move", with_holes(4, lineheap.capacity), 10ms)
+  time("lines among gaps", with_gaps(36, 3), 1ms)
+  time("lines among scraps", with_gaps(4, 2), 10ms)
+  time("lines that all move", with_gaps(4, lineheap.capacity), 10ms)
 
-  var parted = with_holes(4, 3)
+  var parted = with_gaps(4, 3)
   parted.lines = List.filled_by(parted.lines.size / 2, i => parted.lines[2 * i])
   time("lines that each have their own stretch", parted, 10ms)
 }

@@ -66,10 +66,10 @@ fn typing_in_the_longest_line() -> Int {
 }
 
 fn main() {
-  var empty = LineHeap.new(), scraps = sieve(4), holes = sieve(8)
+  var empty = LineHeap.new(), scraps = sieve(4), gaps = sieve(8)
   time("20,000 tiny heaps", 90_000, () => tiny_heaps())
   time("a million lines, one at a time", 50_000_000, () => one_line_added_and_freed(edit empty, 50))
   time("the same among 4,000 scraps", 4_000_000, () => one_line_added_and_freed(edit scraps, 4))
-  time("2,000 refusals among equal holes", 2000, () => refusals(edit holes, 9))
+  time("2,000 refusals among equal gaps", 2000, () => refusals(edit gaps, 9))
   time("typing at the start of the longest line", max_line_size, () => typing_in_the_longest_line())
 }
