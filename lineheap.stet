@@ -376,7 +376,8 @@ pub spec fn LineHeap.has_room_to_split(self, line: Offset, column: Int) -> Bool 
     or @has_room_for(rest_size)
 }
 
-// The size of the smallest block that holds this much text.
+// The size of the smallest block that holds this much text. It's kept apart from `block_size_for`
+// and from `cost` in plain.tests, since they check each other.
 pub spec fn least_block_size(text_size: Int) -> Int { max(8, (text_size + 7) / 4 * 4) }
 
 // Apart from these two offsets, the same ones are lines, and have the same text.

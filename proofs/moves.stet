@@ -100,19 +100,17 @@ spec fn Arena.is_compacting(self, moves: Moves) -> Bool {
     and @has_totals_of(moves.outset.layout)
 }
 
-spec fn smallest_block(text_size: Int) -> Int { max((text_size + 7) / 4 * 4, 8) }
-
 spec fn Layout.with_line_moved(self, block: Int, to: Int) -> Layout {
   require 0 <= block < capacity, 0 <= to < capacity
 
-  @without_line(block).with_line(to, to + smallest_block(@texts[block]), @texts[block])
+  @without_line(block).with_line(to, to + least_block_size(@texts[block]), @texts[block])
 }
 
 // No other block is where this line would go, or on its way there.
 spec fn Layout.can_move(self, block: Int, to: Int) -> Bool {
   require 0 <= block < capacity
 
-  end = to + smallest_block(@texts[block])
+  end = to + least_block_size(@texts[block])
   is_block(to, end) and every at in 0..capacity {
     if min(to, block) <= at < max(end, block) { @owners[at] == 0 or @owners[at] == block }
   }
@@ -188,7 +186,7 @@ proof fn carrying_text(
     }
   }
 
-  require differ_within(arena.bytes, bytes, to, to + smallest_block(layout.texts[block]))
+  require differ_within(arena.bytes, bytes, to, to + least_block_size(layout.texts[block]))
 
   claim after.has_texts(layout.with_line_moved(block, to).texts, bytes)
 }

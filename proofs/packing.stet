@@ -6,7 +6,7 @@ part of lineheap
 spec fn Layout.spare_at(self, block: Int) -> Int {
   require 0 <= block < capacity
 
-  if @lines[block] > 0 { @lines[block] - smallest_block(@texts[block]) } else { @gaps[block] }
+  if @lines[block] > 0 { @lines[block] - least_block_size(@texts[block]) } else { @gaps[block] }
 }
 
 spec fn Layout.spare_below(self, limit: Int) -> Int {
@@ -118,7 +118,7 @@ spec fn Stage.has_packed(self, before: Stage, start: Int, end: Int, from: Int, t
       from <= @layout.owners[at] < to
         and @layout.gaps[at] == 0
         and if @layout.lines[at] > 0 {
-          @layout.lines[at] == smallest_block(@layout.texts[at])
+          @layout.lines[at] == least_block_size(@layout.texts[at])
             and at + @layout.lines[at] <= to
             and start <= @origins.of[at] < end
         }
@@ -171,7 +171,7 @@ proof fn reaching_up(outset: Outset, first: Stage, now: Stage, end: Int, at: Int
 
   claim now.layout.agrees_at(was, at) and now.origins.of[at] == at
   claim if was.lines[at] > 0 {
-    now.layout.can_move(at, high - smallest_block(was.texts[at]))
+    now.layout.can_move(at, high - least_block_size(was.texts[at]))
   }
 }
 
@@ -203,7 +203,7 @@ spec fn Layout.has_compacted_size(self, outset: Outset, origin: Int, block: Int)
   if outset.is_cramped(origin) {
     block == origin and @lines[block] == outset.layout.lines[block]
   } else {
-    @lines[block] == smallest_block(@texts[block])
+    @lines[block] == least_block_size(@texts[block])
   }
 }
 
@@ -304,7 +304,7 @@ spec fn Stage.has_parted(
         and not low <= @layout.owners[at] < high
         and @layout.gaps[at] == 0
         and if @layout.lines[at] > 0 {
-          @layout.lines[at] == smallest_block(@layout.texts[at])
+          @layout.lines[at] == least_block_size(@layout.texts[at])
             and at + @layout.lines[at] <= end
             and start <= @origins.of[at] < end
             and (@origins.of[at] < pivot) == (at < low)
