@@ -251,15 +251,24 @@ inline fn Arena.slide_back(
   @index_line(start)
 }
 
+// Frees a line, and takes it out of the totals.
+inline fn Arena.free_line(edit self, block: Start, text_size: TextSize) {
+  proved require @is_valid(), @layout.has_line(block, text_size)
+  claim @is_valid() and @has_released(old self, block)
+
+  @release(block)
+  proof totals_fit(@layout)
+
+  @add_to(text_bytes_at, -text_size)
+  @add_to(line_count_at, -1)
+  @forget_latest()
+}
+
+// Turns a line's block into free space, merged with any free neighbor.
 fn Arena.release(edit self, block: Start) {
-  spec room_start = (old @layout).start_of_room(block)
   proved require @is_whole(), @layout.lines[block] > 0
-  claim @is_whole() and @keeps_lines(old self, block, block) and @keeps_totals(old self)
-  claim @layout.lines[block] == 0
-    and @layout.has_grown(old @layout, -1, -(old @layout).texts[block])
-  claim @keeps_front(old self)
-  claim @has_requeued_gap(old @queues.all, block)
-  claim @layout.gap_at(room_start) == (old @layout).end_of_room(block) - room_start
+  claim @is_whole() and @has_released(old self, block) and @keeps_totals(old self)
+  claim @layout.has_grown(old @layout, -1, -(old @layout).texts[block])
 
   proof look_around(@layout, block)
   size = @block_size(block)

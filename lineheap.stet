@@ -236,12 +236,7 @@ pub fn LineHeap.free(edit self, line: Offset) {
   claim never allocates
 
   size = @arena.checked_size(line)
-  @arena.release(Int(line))
-  proof totals_fit(@arena.layout)
-
-  @arena.add_to(text_bytes_at, -size)
-  @arena.add_to(line_count_at, -1)
-  @arena.forget_latest()
+  @arena.free_line(Int(line), size)
   proof keeping_other_lines(old self, @arena, line, line)
 }
 

@@ -199,6 +199,18 @@ spec fn Arena.has_resized(self, before: Arena, gone: Int, made: Int, text_size: 
     and @layout.has_grown(before.layout, 0, text_size - before.layout.texts[gone])
 }
 
+// This line is gone, and its whole room is one gap.
+spec fn Arena.has_released(self, before: Arena, block: Int) -> Bool {
+  require 0 <= block < capacity
+
+  start = before.layout.start_of_room(block)
+  @layout.lines[block] == 0
+    and @keeps_lines(before, block, block)
+    and @layout.gap_at(start) == before.layout.end_of_room(block) - start
+    and @keeps_front(before)
+    and @has_requeued_gap(before.queues.all, block)
+}
+
 // A line that was resized in place has left what it doesn't need of its room as a gap, if that's
 // enough for one. The other gaps are as they were.
 spec fn Layout.has_freed_remainder(self, before: Layout, block: Int, text_size: Int) -> Bool {
