@@ -2,6 +2,9 @@
 // heap's own, and is never freed. It holds the rest of the bookkeeping:
 //
 //     | tag | queues (free_queue.stet) | totals | latest line, page index (line_index.stet) | tag |
+//
+// Some claims here are about the bytes inside free blocks. Those matter only to a split, which
+// leaves the rest of its line in free space until it has a new line for it (splitting.stet).
 
 part of lineheap
 
@@ -58,12 +61,13 @@ fn Arena.new() -> Arena {
 inline fn Arena.new_line(edit self, text_size: Size) -> Start? {
   proved require @is_valid()
   claim if result is some(block) {
-    @is_valid()
-      and @has_placed(old self, block, text_size)
-      and @keeps_loose_bytes(old self, block, text_size)
+    @is_valid() and @has_placed(old self, block, text_size)
   } else {
     identical(self, old self) and @layout.has_gaps_below(text_size + 4)
   }
+
+  // A split has yet to copy this line's text out of free space.
+  claim if result is some(block) { @keeps_loose_bytes(old self, block, text_size) }
 
   if text_size > max_line_size { return none }
 
@@ -82,12 +86,14 @@ fn Arena.place(edit self, text_size: TextSize) -> Start? {
   claim if result is some(block) {
     @is_whole()
       and @has_placed(old self, block, text_size)
-      and @keeps_loose_bytes(old self, block, text_size)
       and @keeps_totals(old self)
       and @layout.has_grown(old @layout, 1, text_size)
   } else {
     identical(self, old self) and @layout.has_gaps_below(text_size + 4)
   }
+
+  // The rest of a split line may be lying in a free block, even the one that's taken.
+  claim if result is some(block) { @keeps_loose_bytes(old self, block, text_size) }
 
   block = try @search(block_size_for(text_size))
   size = @block_size(block)
@@ -120,6 +126,8 @@ inline fn Arena.refit(edit self, block: Start, old_size: TextSize, text_size: Si
       and not layout.fits_anywhere(block, text_size)
   }
 
+  // A split cuts its line with this. It has to know beforehand what that will free, to tell whether
+  // the rest will find room, and it reads the rest afterward from where it was.
   claim if result == block {
     @layout.has_freed_remainder(layout, block, text_size)
       and @keeps_cut_text(old self, block, text_size)
@@ -147,6 +155,9 @@ inline fn Arena.refit(edit self, block: Start, old_size: TextSize, text_size: Si
 inline fn Arena.repad(edit self, block: Start, block_size: BlockSize, text_size: TextSize) {
   proved require @is_whole(), @layout.lines[block] == block_size, suits(block_size, text_size)
   claim @has_resized(old self, block, block, text_size)
+
+  // A split's cut may only change the padding. It then frees nothing, and the rest is so short that
+  // the split has saved all of it.
   claim if block_size == least_block_size(text_size) {
     @layout.has_freed_remainder(old @layout, block, text_size)
   }
@@ -167,10 +178,14 @@ fn Arena.resize_in_place(edit self, block: Start, text_size: TextSize) -> Bool {
   claim result == (old @layout).fits_in_place(block, text_size)
   claim if result {
     @has_resized(old self, block, block, text_size)
-      and @layout.has_freed_remainder(old @layout, block, text_size)
-      and @keeps_cut_text(old self, block, text_size)
   } else {
     identical(self, old self)
+  }
+
+  // If this is a split's cut, the rest is left in the space that's freed, and may need that room.
+  claim if result {
+    @layout.has_freed_remainder(old @layout, block, text_size)
+      and @keeps_cut_text(old self, block, text_size)
   }
 
   proof look_around(@layout, block)
@@ -301,12 +316,17 @@ inline fn Arena.make_line(
     @layout.is_covered_except(start, end),
     text_size + 4 <= end - start
   proved require end - start == block_size_for(text_size) or not @layout.is_free(end)
-  claim @is_sound() and @layout.is_covered() and @keeps_lines(old self, 0, start)
-  claim @layout.lines[start] == result
-    and @layout.has_line(start, text_size)
-    and start + result <= end
+
+  // There's one more line, and the others are as they were.
+  claim @is_sound() and @keeps_lines(old self, 0, start)
+  claim @layout.has_line(start, text_size) and @layout.lines[start] == result
+
+  // The caller has to bring the totals up to date with these.
   claim @layout.has_grown(old @layout, 1, text_size)
   claim @layout.free_bytes() == (old @layout).free_bytes() + end - start - result
+
+  // The line and any remainder fill the run, and the remainder joins the queue. From these, a
+  // caller knows where the next search starts.
   claim every at in 0..capacity {
     @layout.owners[at]
       == if not start <= at < end {
@@ -326,20 +346,17 @@ inline fn Arena.make_line(
       all
     },
   )
-  claim every at in 0..capacity {
-    if large_size_at <= at < own_block_size or start + 2 <= at < start + 2 + text_size {
-      @bytes[at] == (old @bytes)[at]
-    }
-  }
 
+  // Exactly what's freed, so that a split can tell beforehand whether its rest will find room.
   claim result == if end - start - least >= min_block_size { least } else { end - start }
   claim every gap in 0..capacity {
     @layout.gaps[gap]
       == if gap == start + result and gap < end { end - gap } else { (old @layout).gaps[gap] }
   }
 
-  // Only tags, links and padding are written.
-  claim every at in own_block_size..capacity {
+  // Only tags, links and padding are written. That leaves the heap's own fields, any text that this
+  // line already has, and the rest of a split line that's lying in free space.
+  claim every at in large_size_at..capacity {
     @bytes[at] == (old @bytes)[at]
       or (old @layout).is_gap_edge(at)
       or start <= at < start + 2

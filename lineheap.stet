@@ -122,6 +122,9 @@ pub fn LineHeap.resize(edit self, edit line: Offset, size: Size) fails NoRoom {
   claim succeeds == (old self).has_room_to_resize(old line, size)
   claim if succeeds { @has_rewritten(old self, old line, line, now) }
   claim if size <= was.size { succeeds and line == old line }
+
+  // A cut leaves room for the rest just when a split would find it. That's how `cut_then_add` in
+  // proved.stet shows that the two are refused in the same cases.
   claim if size <= was.size {
     @has_room_for(was.size - size) == (old self).has_room_to_split(old line, size)
   }

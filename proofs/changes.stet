@@ -245,7 +245,8 @@ spec fn Arena.keeps_cut_text(self, before: Arena, block: Int, text_size: Int) ->
   }
 }
 
-// Placing this line wrote only to gaps' tags and links, and to its own gap beyond its text.
+// Placing this line wrote only to gaps' tags and links, and to its own gap beyond its text. The
+// other bytes in gaps are the loose ones, among which a split keeps the rest of its line.
 spec fn Arena.keeps_loose_bytes(self, before: Arena, block: Int, text_size: Int) -> Bool {
   opaque
 
