@@ -12,6 +12,5 @@
 
 ## Other rules
 - A new line takes the start of its free block, and the next search starts with what's left.
-- No line is ever at offset 0, so an editor can use that for "no line".
 - A compaction's list may be empty.
 - A compaction of a thousand lines takes under a millisecond, and one of a full heap under ten, whatever the list's order.

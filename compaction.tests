@@ -3,7 +3,7 @@
 import sim
 import tasks
 
-// This is README.md's example.
+// This is the retry from README.md's example.
 type Document { heap: LineHeap, lines: List<Offset> }
 
 fn Document.insert(edit self, row: Int, column: Int, text: Str) {

@@ -1,5 +1,6 @@
 #!/bin/sh
-# Adds the package to a new program, as an editor's author would, and releases that.
+# Adds the package to a new program, as an editor's author would, and releases that. Then it runs
+# README.md's example there.
 #
 # Some of the heap's code is expanded in its caller. If a guard there needs the heap's claims, this
 # package's own proofs still pass, but no program that uses it can be released. The same goes for a
@@ -59,3 +60,10 @@ printed=$(out/main)
 [ "$printed" = "Jello, wide false 1 4
 Jello, wide 264 3
 Jello,| wide 276" ] || fail "it printed: $printed"
+
+# Prints README.md's block of this kind.
+shown() { sed -n '/^```'"$1"'$/,/^```$/p' "$package/README.md" | grep -v '^```'; }
+
+shown stet > src/main.stet
+printed=$(stet run src/main.stet)
+[ "$printed" = "$(shown text)" ] || fail "README.md's example printed: $printed"
