@@ -240,7 +240,6 @@ pub fn LineHeap.free(edit self, line: Offset) {
 
   size = @arena.checked_size(line)
   @arena.free_line(Int(line), size)
-  proof keeping_other_lines(old self, @arena, line, line)
 }
 
 // Closes up the listed lines, and sets each entry to its line's new offset. An entry of 0 stays 0.

@@ -18,9 +18,6 @@ proof fn cutting(before: Layout, after: Layout, block: Int, column: Int, text_si
   start = block + least_block_size(column)
   end = before.end_of_room(block)
   prove if end - start >= 8 { after.gaps[start] == end - start }
-  prove every gap in block..end {
-    before.gaps[gap] == 0 or 8 <= before.gaps[gap] <= end - start
-  }
 }
 
 // What the cut left alone is in the middle of a gap. If the new line takes that gap, its text ends
@@ -94,5 +91,7 @@ proof fn finishing_a_split(
 
   // `short` is the heap between the cut and the add.
   prove short.has_rewritten(whole, line, line, whole.text_of(line)[..column])
+
+  // Adding the rest to it gives the heap that the split leaves.
   prove heap.has_added(short, added, whole.text_of(line)[column..])
 }
